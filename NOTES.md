@@ -1,0 +1,31 @@
+# Notes
+
+## Open questions about the spec
+- **Is a plan that serves more demand better, even if it costs more?** The spec says both "cheaper"
+  and "improves". Here less shortfall comes first, and cost decides between equal shortfalls, since
+  otherwise the best plan would be to cool nobody. So a stream's cost can rise, but only in a plan
+  whose shortfall falls.
+- **May a run cross the edge of the day?** Here it may not: every chiller begins the day off, and a
+  run has to last its minimum time before the last hour ends. A call can't say that a machine is
+  already running.
+- **Should the tank end the day with a reserve?** Here cold that's left over is worth nothing, so
+  the best plans tend to use it up. To keep some for tomorrow, send tomorrow's hours too.
+- **What must a running chiller make?** The spec gives no lowest load, and without one a minimum
+  running time would mean nothing. Here it's `min_output`, or one unit if that's left out.
+
+## Rules that must always hold
+1. Every unit is accounted for: in each hour, what's made, less what the tank gains, is what's
+   served, and what's served plus the stated shortfall is the demand.
+2. The tank never overflows, and never gives cold that it doesn't hold.
+3. A chiller that starts runs for its minimum time. It never runs while it's broken down, above its
+   capacity or below its lowest output.
+4. The cost that a plan states is what its electricity would cost.
+5. Each plan that I'm sent is better than the last one of my call, and none saves money by leaving
+   more demand unserved.
+6. I have a workable plan by my deadline, whatever other calls are being planned.
+7. If I'm told that a plan is the best possible, there's no better one.
+
+## Other rules
+- Demand goes unserved only in an hour that ends with the tank empty. Cold is never held back for a
+  later hour's customers.
+- A breakdown is known in advance, so a chiller isn't started if one would cut its run short.
