@@ -1,0 +1,52 @@
+// The day to be planned: a forecast, and the plant that has to meet it. These types are read
+// straight from a call, so their ranges are the server's limits. Together they keep any plan's cost
+// within an Int.
+import json { Json }
+
+pub const max_hours = 48
+pub const max_chillers = 32
+
+// An amount of cooling, in whatever unit the plant uses, such as ton-hours.
+pub type Units = Int where 0 <= it <= 100_000_000
+
+// What a running chiller can make in an hour.
+pub type Rating = Int where 1 <= it <= 1_000_000
+
+pub type Price = Int where -100_000 <= it <= 100_000  // in fils per kWh
+pub type WattHours = Int where 1 <= it <= 10_000
+pub type RunHours = Int where 1 <= it <= max_hours
+pub type Name = Text where 1 <= it.size <= 100
+
+pub data Chiller {
+  name: Name,
+  capacity: Rating,
+  min_output: Rating = 1,
+  wh_per_unit: WattHours,
+  min_run_hours: RunHours,
+  down_hours: List<Int> = [],
+}
+  where min_output <= capacity, "min_output can't be more than capacity",
+    down_hours.size <= max_hours, "has too many down_hours"
+
+pub data Tank { capacity: Units, level: Units }
+  where level <= capacity, "level can't be more than capacity"
+
+pub data Day is Json {
+  demand: List<Units>,
+  prices: List<Price>,
+  tank: Tank,
+  chillers: List<Chiller>,
+}
+  where 1 <= demand.size <= max_hours, "demand must cover 1 to 48 hours",
+    prices.size == demand.size, "prices and demand must cover the same hours",
+    chillers.size <= max_chillers, "can't have more than 32 chillers",
+    have_different_names(chillers), "two chillers have the same name",
+    are_down_within(chillers, demand.size), "down_hours must be hours of the day, counted from 0"
+
+fn have_different_names(chillers: [Chiller]) -> Bool {
+  chillers.all(chiller => chillers.count(other => other.name == chiller.name) == 1)
+}
+
+fn are_down_within(chillers: [Chiller], hours: Int) -> Bool {
+  chillers.all(chiller => chiller.down_hours.all(hour => 0 <= hour < hours))
+}

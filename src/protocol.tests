@@ -1,0 +1,36 @@
+const chiller = `{"name":"A","capacity":5,"wh_per_unit":600,"min_run_hours":2}`
+const forecast = `"demand":[0,4],"prices":[20,40],"tank":{"capacity":6,"level":1}`
+const call = `{"id":"hot","deadline_ms":500,"day":{` + forecast + `,"chillers":[` + chiller + "]}}"
+
+fn complaint(original: Str, replacement: Str) -> Text {
+  _ = parse_call(call.replace(original, replacement)) catch refusal { return refusal.message }
+  "accepted"
+}
+
+test "a chiller has no breakdowns and can make a single unit, unless the call says otherwise" {
+  parsed = parse_call(call).day.chillers[0]
+  expect parsed.min_output == 1 and parsed.down_hours.is_empty()
+}
+
+expect complaint("[0,4]", "[0,-4]") == `"day.demand[1]": must be 0 to 100000000`
+expect complaint("[0,4]", "[0,4.5]") == `"day.demand[1]": must be a whole number`
+expect complaint("[0,4]", "[]") == `"day": demand must cover 1 to 48 hours`
+expect complaint("[20,40]", "[20]") == `"day": prices and demand must cover the same hours`
+expect complaint("[20,40]", "[-20,0]") == "accepted"
+expect complaint("500", "600001") == `"deadline_ms": must be 0 to 600000`
+expect complaint(`"level":1`, `"level":7`) == `"day.tank": level can't be more than capacity`
+
+expect complaint(`"A"`, `"A","min_output":6`)
+  == `"day.chillers[0]": min_output can't be more than capacity`
+
+expect complaint(`"A"`, `"A","down_hours":[2]`)
+  == `"day": down_hours must be hours of the day, counted from 0`
+
+expect complaint(`"A"`, `"A","down_hours":[1,0,1]`) == "accepted"
+expect complaint(`"A"`, `"A","down_hour":[1]`).contains("down_hour isn't allowed")
+expect complaint(chiller, "{chiller},{chiller}") == `"day": two chillers have the same name`
+
+expect complaint(chiller, "{chiller},".repeat(32) + chiller)
+  == `"day": can't have more than 32 chillers`
+
+expect complaint(chiller, "") == "accepted"

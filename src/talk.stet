@@ -1,0 +1,36 @@
+// Handles one connection: it reads each call, and sends the answer.
+import net
+import server/listener
+import ./protocol { Done, Message, Refusal, max_line_size }
+
+pub const options: listener.Options = listener.Options {
+  shutdown_timeout: 4s,
+  files_per_connection: 0,
+}
+
+pub fn handle_connection(edit connection: listener.Connection) {
+  loop {
+    connection.mark_idle()  // A shutdown doesn't wait for a connection that is between calls.
+    line = connection.read_line(max_line_size)
+
+    // A bad line closes the connection, since the client may be speaking some other protocol.
+    call = protocol.parse_call(line) catch refusal { return send(edit connection, :error(refusal)) }
+    send(edit connection, :done(Done { id: call.id }))
+  }
+}
+
+fn send(edit connection: listener.Connection, message: Message) {
+  connection.send(message.line())
+  connection.flush()  // Otherwise it's held back if the client's next call has already arrived.
+}
+
+// The listener calls this whenever a connection ends, unless handle_connection returned normally.
+pub fn send_goodbye(socket: net.Conn, reason: listener.EndReason) {
+  refusal = match reason {
+    :full => Refusal { code: :busy, message: "the server is full" }
+    :too_long => Refusal { code: :too_long, message: "a call can't be over {max_line_size} bytes" }
+    :draining | :idle | :stopped(_) | :closed | :aborted => return
+  }
+
+  _ = Net.write(socket, Message.error(refusal).line())
+}
