@@ -50,3 +50,5 @@ fn have_different_names(chillers: [Chiller]) -> Bool {
 fn are_down_within(chillers: [Chiller], hours: Int) -> Bool {
   chillers.all(chiller => chiller.down_hours.all(hour => 0 <= hour < hours))
 }
+
+pub fn Day.hours(self) -> Size { @demand.size }

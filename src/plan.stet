@@ -1,0 +1,107 @@
+// Turns what the chillers make into a full plan. Planners only propose outputs. All the accounting
+// is done here, so a mistake in a planner can't reach an operator.
+import ./day { Chiller, Day }
+import ./rules
+import ./score { Score }
+
+// What each chiller makes in each hour, as `schedule[hour][chiller]`. One that's off makes 0.
+pub type Schedule = List<List<Int>>
+
+pub data Hour {
+  outputs: List<Int>,  // in the order of the day's chillers
+  produced: Int,
+  tank_change: Int,  // above 0 as the tank fills, and below 0 as it empties
+  tank_level: Int,   // at the end of the hour
+  served: Int,
+  shortfall: Int,
+  cost: Int,  // in thousandths of a fils
+}
+
+pub data Plan { shortfall: Int, cost: Int, hours: List<Hour> }
+
+pub fn Plan.score(self) -> Score { Score { shortfall: @shortfall, cost: @cost } }
+
+pub type Unworkable = wrong_size | tank_overflows(hour: Int) | chiller_misused(index: Int)
+
+pub fn settle(day: Day, schedule: Schedule) -> Plan {
+  claim if succeeds { rules.is_workable(day, result) }
+
+  // Nobody goes without cooling while there's cold in the tank.
+  claim if succeeds {
+    every hour in result.hours { hour.shortfall == 0 or hour.tank_level == 0 }
+  }
+
+  hours = settle_hours(day, schedule)
+  for index, chiller in day.chillers {
+    if not can_follow(chiller, hours.map(hour => hour.outputs[index])) {
+      fail Unworkable.chiller_misused(index)
+    }
+  }
+
+  Plan { shortfall: hours.sum(hour => hour.shortfall), cost: hours.sum(hour => hour.cost), hours }
+}
+
+fn settle_hours(day: Day, schedule: Schedule) -> List<Hour> {
+  claim if succeeds { result.size == day.demand.size }
+  claim if succeeds {
+    every at, hour in result {
+      rules.is_right_hour(day, at, rules.level_before(day, result, at), hour)
+    }
+  }
+
+  claim if succeeds {
+    every hour in result { hour.shortfall == 0 or hour.tank_level == 0 }
+  }
+
+  if schedule.size != day.hours() { fail Unworkable.wrong_size }
+  var hours = List<Hour>()
+  for at, outputs in schedule {
+    level = hours.last()?.tank_level else day.tank.level
+    hours.push(settle_hour(day, at, level, outputs))
+  }
+
+  hours
+}
+
+// Demand is served from what's made and what's stored, and whatever is left stays in the tank.
+fn settle_hour(day: Day, at: Int, level: Int, outputs: [Int]) -> Hour {
+  require level >= 0
+  claim if succeeds { rules.is_right_hour(day, at, level, result) }
+  claim if succeeds { result.shortfall == 0 or result.tank_level == 0 }
+
+  if outputs.size != day.chillers.size { fail Unworkable.wrong_size }
+  produced: Size = outputs.sum()
+  served = min(day.demand[at], level + produced)
+  tank_level = level + produced - served
+  if tank_level > day.tank.capacity { fail Unworkable.tank_overflows(at) }
+
+  var watt_hours = 0
+  for index, chiller in day.chillers { watt_hours += chiller.wh_per_unit * outputs[index] }
+
+  Hour {
+    outputs,
+    produced,
+    tank_change: tank_level - level,
+    tank_level,
+    served,
+    shortfall: day.demand[at] - served,
+    cost: day.prices[at] * watt_hours,
+  }
+}
+
+// Whether the chiller can make these outputs, one for each hour of the day.
+fn can_follow(chiller: Chiller, outputs: [Int]) -> Bool {
+  claim result == rules.is_run_properly(chiller, outputs)
+
+  for at, output in outputs {
+    if output == 0 { continue }
+    if output < chiller.min_output or output > chiller.capacity { return false }
+    if chiller.down_hours.has(at) { return false }
+    if at == 0 or outputs[at - 1] == 0 {
+      end = at + chiller.min_run_hours
+      if end > outputs.size or outputs[at..end].has(0) { return false }
+    }
+  }
+
+  true
+}

@@ -1,0 +1,62 @@
+// What makes a plan workable. Only claims use these, and they share no function with the code that
+// they judge.
+import ./day { Chiller, Day }
+import ./plan { Hour, Plan }
+
+pub spec fn is_workable(day: Day, plan: Plan) -> Bool {
+  plan.hours.size == day.demand.size
+    and (every at, hour in plan.hours {
+      is_right_hour(day, at, level_before(day, plan.hours, at), hour)
+    })
+    and (every index, chiller in day.chillers {
+      is_run_properly(chiller, outputs_of(plan.hours, index))
+    })
+    and plan.shortfall == plan.hours.sum(hour => hour.shortfall)
+    and plan.cost == plan.hours.sum(hour => hour.cost)
+}
+
+pub spec fn level_before(day: Day, hours: [Hour], at: Int) -> Int {
+  if hours.get(at - 1) is some(previous) { previous.tank_level } else { day.tank.level }
+}
+
+pub spec fn outputs_of(hours: [Hour], index: Int) -> [Int] {
+  hours.map(hour => hour.outputs.get(index) else 0)
+}
+
+pub spec fn is_right_hour(day: Day, at: Int, level: Int, hour: Hour) -> Bool {
+  0 <= at < day.demand.size
+    and hour.outputs.size == day.chillers.size
+    and is_balanced(hour, day.demand[at], level)
+    and 0 <= hour.tank_level <= day.tank.capacity
+    and hour.cost == day.prices[at] * watt_hours(day.chillers, hour.outputs)
+}
+
+spec fn is_balanced(hour: Hour, demand: Int, level: Int) -> Bool {
+  hour.produced == hour.outputs.sum()
+    and hour.produced - hour.tank_change == hour.served
+    and hour.served + hour.shortfall == demand
+    and 0 <= hour.served <= demand
+    and hour.tank_level == level + hour.tank_change
+}
+
+spec fn watt_hours(chillers: [Chiller], outputs: [Int]) -> Int {
+  range_list(0, chillers.size)
+    .sum(index => chillers[index].wh_per_unit * (outputs.get(index) else 0))
+}
+
+// `outputs` is what the chiller makes in each hour of the day.
+pub spec fn is_run_properly(chiller: Chiller, outputs: [Int]) -> Bool {
+  every at, output in outputs {
+    if output != 0 {
+      chiller.min_output <= output <= chiller.capacity
+        and not chiller.down_hours.has(at)
+        and (is_running(outputs, at - 1) or runs_for(outputs, at, chiller.min_run_hours))
+    }
+  }
+}
+
+spec fn is_running(outputs: [Int], at: Int) -> Bool { 0 <= at < outputs.size and outputs[at] != 0 }
+
+spec fn runs_for(outputs: [Int], start: Int, length: Int) -> Bool {
+  every at in start..start + length { is_running(outputs, at) }
+}
