@@ -52,3 +52,8 @@ fn are_down_within(chillers: [Chiller], hours: Int) -> Bool {
 }
 
 pub fn Day.hours(self) -> Size { @demand.size }
+
+// Whether the chiller can run through all of `start..end`, before any breakdown and the day's end.
+pub fn Day.is_available(self, chiller: Chiller, start: Int, end: Int) -> Bool {
+  end <= @hours() and not chiller.down_hours.any(down => start <= down < end)
+}

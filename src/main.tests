@@ -1,5 +1,7 @@
 // These tests run the real main on a simulated network and clock.
-import server/scenarios { checkpoint, send_sigterm, write_bytes }
+import json
+import server/scenarios { checkpoint, send_sigterm, write_bytes, write_bytes_until }
+import ./protocol { Message, Offer }
 
 // Cheap at night and dear by day, with a tank that can hold most of the day's demand.
 const small_day = `{"demand":[0,0,4,4],"prices":[10,10,40,40],"tank":{"capacity":6,"level":0},`
@@ -13,10 +15,26 @@ fn with_server(scenario: fn()) {
   scenarios.run(main, settings: ["--listen", "127.0.0.1:8090"], scenario)
 }
 
-test "a call is answered under its id" with scenarios {
+// Sends the text, and returns every message up to the end of that many calls.
+fn exchange(connection: Str, text: Str, calls: Int = 1) -> List<Message> {
+  reply = write_bytes_until(connection, text, 30s, so_far => {
+    received = so_far.bytes().utf8_lossy()
+    received.count(`"type":"done"`) == calls and received.ends_with("\n")
+  })
+
+  reply.bytes().utf8_lossy().lines().map(line => json.decode<Message>(line))
+}
+
+fn offers(messages: [Message]) -> List<Offer> {
+  messages.filter_map(message => if message is :plan(offer) { offer } else { none })
+}
+
+test "a call's first plan follows the demand" with scenarios {
   with_server(() => {
-    reply = write_bytes("a", call_line("hot", small_day), 1s)
-    expect reply.bytes() == `{"type":"done","id":"hot"}` + "\n"
+    first = offers(exchange("a", call_line("hot", small_day)))[0]
+    expect first.id == "hot" and first.chillers == ["A"]
+    expect first.plan.hours.map(hour => hour.produced) == [0, 0, 4, 4]
+    expect first.plan.cost == 32_000
   })
 }
 

@@ -1,6 +1,7 @@
 // The messages on the wire. Each is one line of JSON.
 import json { Json }
 import ./day { Day, Name }
+import ./plan { Plan }
 
 pub const max_line_size = 64 << 10
 
@@ -8,8 +9,11 @@ pub type DeadlineMs = Int where 0 <= it <= 600_000
 
 pub data Call is Json { id: Name, deadline_ms: DeadlineMs, day: Day }
 
-pub type Message = done(Done) | error(Refusal)
+pub type Message = plan(Offer) | done(Done) | error(Refusal)
 pub Message is Json { tag = :member("type") }
+
+// `chillers` names the columns of each hour's outputs.
+pub data Offer { id: Text, chillers: List<Text>, plan: Plan }
 
 pub data Done { id: Text }
 pub data Refusal { code: ErrorCode, message: Text }
