@@ -57,3 +57,8 @@ pub fn Day.hours(self) -> Size { @demand.size }
 pub fn Day.is_available(self, chiller: Chiller, start: Int, end: Int) -> Bool {
   end <= @hours() and not chiller.down_hours.any(down => start <= down < end)
 }
+
+// What one unit from this chiller costs in that hour, in thousandths of a fils.
+pub fn Day.unit_cost(self, chiller: Chiller, hour: Int) -> Int {
+  @prices[hour] * chiller.wh_per_unit
+}

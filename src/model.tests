@@ -1,0 +1,62 @@
+// A slow, plain planner for tiny days, written from the rules. It calls none of the server's code.
+import ./day { Day }
+import ./score { Score }
+
+// `run_lengths` is how long each chiller has been running, counted up to its minimum.
+data Plant { level: Int, run_lengths: List<Int> }
+
+// Tries every output of every chiller and every amount served, in every hour.
+pub fn best_score(day: Day) -> Score {
+  var best = Map<Plant, (Int, Int)>()
+  best[Plant { level: day.tank.level, run_lengths: List.filled(day.chillers.size, 0) }] = (0, 0)
+  for hour, demand in day.demand {
+    var next = Map<Plant, (Int, Int)>()
+    for plant, (shortfall, cost) in best {
+      for outputs in choices(day, hour, plant) {
+        var bill = cost, run_lengths = List<Int>()
+        for index, chiller in day.chillers {
+          bill += outputs[index] * chiller.wh_per_unit * day.prices[hour]
+          longer = min(plant.run_lengths[index] + 1, chiller.min_run_hours)
+          run_lengths.push(if outputs[index] == 0 { 0 } else { longer })
+        }
+
+        for served in 0..=demand {
+          level = plant.level + outputs.sum() - served
+          if level < 0 or level > day.tank.capacity { continue }
+          score = (shortfall + demand - served, bill)
+          edit known = next.get_or_insert(Plant { level, run_lengths }, score)
+          if score < known { known = score }
+        }
+      }
+    }
+
+    best = next
+  }
+
+  finished = best.filter_map((plant, score) => if may_all_stop(day, plant) { score } else { none })
+  (shortfall, cost) = finished.min() else panic("leaving every chiller off always works")
+  Score { shortfall, cost }
+}
+
+fn may_stop(day: Day, plant: Plant, index: Int) -> Bool {
+  plant.run_lengths[index] == 0 or plant.run_lengths[index] == day.chillers[index].min_run_hours
+}
+
+fn may_all_stop(day: Day, plant: Plant) -> Bool {
+  every index in 0..day.chillers.size { may_stop(day, plant, index) }
+}
+
+fn choices(day: Day, hour: Int, plant: Plant) -> List<List<Int>> {
+  var all: List<List<Int>> = [[]]
+  for index, chiller in day.chillers {
+    var outputs = List<Int>()
+    if may_stop(day, plant, index) { outputs.push(0) }
+    if not chiller.down_hours.has(hour) {
+      for output in chiller.min_output..=chiller.capacity { outputs.push(output) }
+    }
+
+    all = all.flat_map(earlier => outputs.map(output => earlier + [output]))
+  }
+
+  all
+}

@@ -1,0 +1,108 @@
+// The best score that the rest of the day could have if chillers had no minimum output or running
+// time. No real plan does better, so the search uses this both to compare unfinished plans and to
+// drop those that can't win.
+//
+// It depends on the *stock*: the tank's level, plus what this hour has made so far, less the hour's
+// demand. Each further unit of stock saves no more than the one before, so an outlook is a convex
+// curve of straight stretches, and is exact however large the tank is.
+import ./day { Day }
+import ./score { Score, unit_unserved }
+
+// Each of the `width` units of stock just below `end` saves `saving`.
+type Stretch { width: Int, saving: Score, end: Int = 0, score_at_end: Score = Score {} }
+
+// The stretches are in order of stock, and so of falling savings. The last ends at a full tank.
+pub type Outlook { stretches: List<Stretch>, full: Int, score_when_full: Score }
+
+// Places the stretches end to end, using just their widths and savings.
+fn Outlook.new(take stretches: List<Stretch>, full: Int, score_when_full: Score) -> Outlook {
+  stretches.retain(stretch => stretch.width > 0)
+  var end = full, score = score_when_full
+  for index in reverse 0..stretches.size {
+    edit stretch = stretches[index]
+    stretch.end = end
+    stretch.score_at_end = score
+    end -= stretch.width
+    score = score.plus(stretch.saving.times(stretch.width))
+  }
+
+  Outlook { stretches, full, score_when_full }
+}
+
+pub fn Outlook.score_at(self, stock: Int) -> Score {
+  if stock == @full { return @score_when_full }
+  stretch = @stretches[@stretches.partition_point(each => each.end < stock)]
+  stretch.score_at_end.plus(stretch.saving.times(stretch.end - stock))
+}
+
+// The stock up to which it pays to make cold at this cost, or none if it never does.
+pub fn Outlook.worth_making_to(self, unit_cost: Int) -> Int? {
+  @stretches.get(@count_saving_over(unit_cost) - 1)?.end
+}
+
+fn Outlook.count_saving_over(self, unit_cost: Int) -> Int {
+  @stretches.partition_point(stretch => stretch.saving > Score { cost: unit_cost })
+}
+
+// The outlook while a chiller may still add to the stock. It stands in for the dearest units.
+fn Outlook.before_chiller(self, capacity: Int, unit_cost: Int) -> Outlook {
+  var stretches = copy @stretches
+  stretches.insert(@count_saving_over(unit_cost), Stretch {
+    width: capacity,
+    saving: Score { cost: unit_cost },
+  })
+
+  var to_replace = capacity
+  for edit stretch in stretches {
+    replaced = min(stretch.width, to_replace)
+    stretch.width -= replaced
+    to_replace -= replaced
+  }
+
+  Outlook(stretches, @full, @score_when_full)
+}
+
+// Steps back from the start of an hour to the end of the one before, where a stock below 0 is
+// demand that wasn't served.
+fn Outlook.an_hour_earlier(self, demand: Int, earlier_demand: Int) -> Outlook {
+  var stretches: List<Stretch> = [Stretch { width: earlier_demand, saving: unit_unserved }]
+  var room = @full
+  for stretch in @stretches {
+    width = min(stretch.width, room)
+    stretches.push(Stretch { width, saving: stretch.saving })
+    room -= width
+  }
+
+  Outlook(stretches, @full, @score_at(@full - demand))
+}
+
+// Given the outlook at an hour's end, returns the one before each chiller's output is chosen, and
+// then that at the end.
+pub fn within_hour(day: Day, hour: Int, at_end: Outlook) -> List<Outlook> {
+  var outlooks: List<Outlook> = [at_end]
+  for chiller in reverse day.chillers {
+    capacity: Int = if day.is_available(chiller, hour, hour + 1) { chiller.capacity } else { 0 }
+    outlooks.push(
+      outlooks[outlooks.size - 1].before_chiller(capacity, day.unit_cost(chiller, hour))
+    )
+  }
+
+  outlooks.reverse()
+  outlooks
+}
+
+// The outlook at the end of each hour.
+pub fn at_hour_ends(day: Day) -> List<Outlook> {
+  full = day.tank.capacity
+  var later = Outlook([Stretch { width: full, saving: Score {} }], full, Score {})
+  var later_demand = 0, outlooks = List<Outlook>()
+  for hour, demand in reverse day.demand {
+    at_end = later.an_hour_earlier(later_demand, demand)
+    later = within_hour(day, hour, at_end)[0]
+    later_demand = demand
+    outlooks.push(at_end)
+  }
+
+  outlooks.reverse()
+  outlooks
+}
