@@ -1,0 +1,46 @@
+// The unfinished plans that a sweep keeps. Stock is divided into bands of one tank step, and each
+// band keeps only its most promising few.
+import ./duties { Duties }
+import ./score { Score }
+
+// One chiller's output in one hour. `parent` is the position of the choice before it.
+pub data Choice { parent: u32, output: u32 }
+
+// `estimate` is the score so far plus the outlook, so no way of finishing the plan beats it.
+pub data Candidate { stock: Int, duties: Duties, score: Score, estimate: Score, choice: Choice }
+
+pub type Frontier {
+  bands: List<List<Candidate>>,  // from a full tank down, each with its best estimate first
+  full: Int,
+  tank_step: Int,
+  width: Int,
+  pub readonly was_crowded: Bool = false,  // whether a candidate was dropped for lack of room
+}
+
+pub fn Frontier.new(lowest: Int, full: Int, tank_step: Int, width: Int) -> Frontier {
+  bands = List.filled((full - lowest) / tank_step + 1, List<Candidate>())
+  Frontier { bands, full, tank_step, width }
+}
+
+pub fn Frontier.add(edit self, candidate: Candidate) {
+  edit band = @bands[(@full - candidate.stock) / @tank_step]
+  if @was_crowded and band.size == @width and band[@width - 1].estimate <= candidate.estimate {
+    return
+  }
+
+  if band.any(kept => kept.makes_needless(candidate)) { return }
+
+  band.retain(kept => not candidate.makes_needless(kept))
+  band.insert(band.partition_point(kept => kept.estimate <= candidate.estimate), candidate)
+  if band.size > @width {
+    band.truncate(@width)
+    @was_crowded = true
+  }
+}
+
+// This takes the two stocks to be the same, which within a band is so only at the finest step.
+fn Candidate.makes_needless(self, other: Candidate) -> Bool {
+  @estimate <= other.estimate and @duties.is_as_free_as(other.duties)
+}
+
+pub fn Frontier.candidates(self) -> List<Candidate> { @bands.flatten() }

@@ -1,0 +1,156 @@
+// One pass of dynamic programming over the day, at one resolution of the tank. It goes hour by
+// hour, and within an hour one chiller at a time, so its work doesn't double with each chiller. The
+// resolution only limits which plans are tried. Their amounts are always exact.
+import ./day { Day }
+import ./duties { Duties, all_off }
+import ./frontier { Candidate, Choice, Frontier }
+import ./outlook { Outlook, within_hour }
+import ./plan { Schedule }
+import ./score { Score, unit_unserved }
+
+// `width` is how many unfinished plans are kept for each tank level.
+pub data Resolution { tank_step: Int, width: Int }
+
+// A sweep is copied to and from a helper thread between steps, so its large parts are frozen.
+pub type Sweep {
+  pub readonly resolution: Resolution,
+  to_beat: Score,
+  candidates: Frozen<List<Candidate>>,
+  hour_outlooks: Frozen<List<Outlook>>,
+  choices: List<Frozen<List<Choice>>> = [],  // those of every step's candidates
+  pub readonly was_crowded: Bool = false,
+}
+
+pub fn Sweep.new(day: Day, resolution: Resolution, to_beat: Score) -> Sweep {
+  start = Candidate {
+    stock: day.tank.level,
+    duties: all_off,
+    score: Score {},
+    estimate: Score {},
+    choice: Choice { parent: 0, output: 0 },
+  }
+
+  Sweep { resolution, to_beat, candidates: Frozen.of([start]), hour_outlooks: Frozen.of([]) }
+}
+
+pub fn Sweep.is_over(self, day: Day) -> Bool {
+  @candidates.is_empty() or @choices.size == day.hours() * day.chillers.size
+}
+
+// Chooses the next chiller's output, and returns how many choices it weighed.
+pub fn Sweep.step(edit self, day: Day, at_hour_ends: [Outlook]) -> Int {
+  require not @is_over(day)
+
+  hour = @choices.size / day.chillers.size
+  index = @choices.size % day.chillers.size
+  if index == 0 {
+    @hour_outlooks = Frozen.of(within_hour(day, hour, at_hour_ends[hour]))
+  }
+
+  Resolution { tank_step, width } = @resolution
+  var step = Step {
+    day,
+    hour,
+    index,
+    tank_step,
+    to_beat: @to_beat,
+    unit_cost: day.unit_cost(day.chillers[index], hour),
+    outlook: @hour_outlooks[index + 1],
+    frontier: Frontier(-day.demand[hour], day.tank.capacity, tank_step, width),
+  }
+
+  for position, candidate in @candidates.value {
+    from = if index == 0 { begin_hour(candidate, day.demand[hour]) } else { candidate }
+    step.try_resting(from, position)
+    step.try_running(from, position)
+  }
+
+  candidates = step.frontier.candidates()
+  @was_crowded = @was_crowded or step.frontier.was_crowded
+  @choices.push(Frozen.of(candidates.map(candidate => candidate.choice)))
+  @candidates = Frozen.of(candidates)
+  step.weighed
+}
+
+// The best schedule that the sweep found, or none if it found none that beats `to_beat`.
+pub fn Sweep.schedule(self, day: Day) -> Schedule? {
+  require @is_over(day)
+
+  if day.chillers.is_empty() { return none }
+  var position = try @candidates.find_min_by(candidate => candidate.estimate)
+  var outputs = List.filled(@choices.size, 0)
+  for at, choices in reverse @choices {
+    outputs[at] = choices[position].output
+    position = choices[position].parent
+  }
+
+  outputs.chunks(day.chillers.size).map(hour => copy hour)
+}
+
+// Whatever the last hour lacked becomes shortfall, and this hour's demand comes out of the stock.
+fn begin_hour(candidate: Candidate, demand: Int) -> Candidate {
+  unserved = max(-candidate.stock, 0)
+  Candidate {
+    ..candidate,
+    stock: candidate.stock + unserved - demand,
+    score: candidate.score.plus(unit_unserved.times(unserved)),
+  }
+}
+
+// The choice of one chiller's output in one hour. `outlook` is the one after that choice.
+type Step {
+  day: read Day,
+  hour: Int,
+  index: Int,
+  tank_step: Int,
+  to_beat: Score,
+  unit_cost: Int,
+  outlook: read Outlook,
+  frontier: Frontier,
+  weighed: Int = 0,
+}
+
+fn Step.try_resting(edit self, from: Candidate, position: Int) {
+  duties = from.duties.after_resting(@index) else return
+  _ = @offer(from, position, duties, from.stock)
+}
+
+// Tries the least and the most that the chiller can make, the amount that the outlook favors, and
+// each amount that brings the stock to a multiple of the tank step.
+fn Step.try_running(edit self, from: Candidate, position: Int) {
+  chiller = @day.chillers[@index]
+  duties = from.duties.after_running(@day, @hour, @index) else return
+  most_stock = duties.most_stock(@day, @hour, @index + 1) else return
+  low = from.stock + chiller.min_output
+  high = min(from.stock + chiller.capacity, most_stock)
+  if low > high { return }
+
+  // The outlook is convex, so estimates only get worse on each side of the favorite.
+  favorite = (@outlook.worth_making_to(@unit_cost) else low).clamp(low, high)
+  if not @offer(from, position, duties, favorite) { return }
+
+  var stock = favorite
+  while stock < high {
+    stock = min(stock - stock.floor_mod(@tank_step) + @tank_step, high)
+    if not @offer(from, position, duties, stock) { break }
+  }
+
+  stock = favorite
+  while stock > low {
+    stock = max(stock - 1 - (stock - 1).floor_mod(@tank_step), low)
+    if not @offer(from, position, duties, stock) { break }
+  }
+}
+
+// Returns false if making enough to reach this stock can't lead to a better plan.
+fn Step.offer(edit self, from: Candidate, position: Int, duties: Duties, stock: Int) -> Bool {
+  @weighed += 1
+  output = stock - from.stock
+  score = from.score.plus(Score { cost: output * @unit_cost })
+  estimate = score.plus(@outlook.score_at(stock))
+  if estimate >= @to_beat { return false }
+
+  choice = Choice { parent: u32(position), output: u32(output) }
+  @frontier.add(Candidate { stock, duties, score, estimate, choice })
+  true
+}
