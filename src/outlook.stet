@@ -106,3 +106,8 @@ pub fn at_hour_ends(day: Day) -> List<Outlook> {
   outlooks.reverse()
   outlooks
 }
+
+// No plan for the whole day scores better than this.
+pub fn score_at_start(day: Day, hour_ends: [Outlook]) -> Score {
+  within_hour(day, 0, hour_ends[0])[0].score_at(day.tank.level - day.demand[0])
+}

@@ -2,20 +2,16 @@ import ./day { Chiller }
 import ./model
 import ./sample_days { tiny_day }
 
-fn score_at_start(day: Day) -> Score {
-  within_hour(day, 0, at_hour_ends(day)[0])[0].score_at(day.tank.level - day.demand[0])
-}
-
 test "no real plan beats the outlook" (seed: u64) {
   day = tiny_day(seed)
-  expect score_at_start(day) <= model.best_score(day)
+  expect score_at_start(day, at_hour_ends(day)) <= model.best_score(day)
 }
 
 test "the outlook is exact if chillers have no minimums" (seed: u64) {
   strict = tiny_day(seed)
   chillers = strict.chillers.map(chiller => Chiller { ..chiller, min_output: 1, min_run_hours: 1 })
   day = Day { ..strict, chillers }
-  expect score_at_start(day) == model.best_score(day)
+  expect score_at_start(day, at_hour_ends(day)) == model.best_score(day)
 }
 
 test "cold is worth making while it saves more than it costs" {

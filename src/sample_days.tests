@@ -29,3 +29,17 @@ pub fn tiny_day(seed: u64) -> Day {
     chillers,
   }
 }
+
+// The same day, with every amount of cooling multiplied.
+pub fn scaled(day: Day, factor: Int) -> Day {
+  Day {
+    demand: day.demand.map(demand => demand * factor),
+    prices: day.prices,
+    tank: Tank { capacity: day.tank.capacity * factor, level: day.tank.level * factor },
+    chillers: day.chillers.map(chiller => Chiller {
+      ..chiller,
+      capacity: chiller.capacity * factor,
+      min_output: chiller.min_output * factor,
+    }),
+  }
+}

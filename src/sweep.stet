@@ -72,19 +72,23 @@ pub fn Sweep.step(edit self, day: Day, at_hour_ends: [Outlook]) -> Int {
   step.weighed
 }
 
+pub data Found { schedule: Schedule, score: Score, tank_step: Int }
+
 // The best schedule that the sweep found, or none if it found none that beats `to_beat`.
-pub fn Sweep.schedule(self, day: Day) -> Schedule? {
+pub fn Sweep.best(self, day: Day) -> Found? {
   require @is_over(day)
 
   if day.chillers.is_empty() { return none }
   var position = try @candidates.find_min_by(candidate => candidate.estimate)
+  score = @candidates[position].estimate  // With nothing left to choose, it's exact.
   var outputs = List.filled(@choices.size, 0)
   for at, choices in reverse @choices {
     outputs[at] = choices[position].output
     position = choices[position].parent
   }
 
-  outputs.chunks(day.chillers.size).map(hour => copy hour)
+  schedule = outputs.chunks(day.chillers.size).map(hour => copy hour)
+  Found { schedule, score, tank_step: @resolution.tank_step }
 }
 
 // Whatever the last hour lacked becomes shortfall, and this hour's demand comes out of the stock.

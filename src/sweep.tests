@@ -10,7 +10,9 @@ fn swept(day: Day, resolution: Resolution, to_beat: Score) -> Score? {
   outlooks = at_hour_ends(day)
   var sweep = Sweep(day, resolution, to_beat)
   while not sweep.is_over(day) { _ = sweep.step(day, outlooks) }
-  settle(day, try sweep.schedule(day)).score()
+  found = try sweep.best(day)
+  expect settle(day, found.schedule).score() == found.score
+  found.score
 }
 
 test "the finest sweep finds the best plan" (seed: u64) {

@@ -1,0 +1,101 @@
+// Sweeps a day again and again, first with coarse tank levels and then with finer ones. It works in
+// short slices, so that calls can take turns on the cores and stop at their deadlines.
+import ./day { Day }
+import ./outlook { Outlook }
+import ./score { Score }
+import ./sweep { Found, Resolution, Sweep }
+
+const first_levels = 4
+const first_width = 4
+
+// These bound the time that one step of a sweep takes.
+const max_levels = 1024
+const max_width = 256
+const max_candidates = 1 << 15
+
+// This bounds a sweep's memory, most of which is the choices that it remembers, at 8 bytes each.
+const max_choices = 8 << 20
+
+const choices_per_slice = 50_000  // a few milliseconds
+
+// `optimal` means that no better plan exists, and `exhausted` that the limits above allow no finer
+// sweep.
+pub type Progress = sweeping(Sweep) | optimal | exhausted
+
+pub type Search {
+  hour_ends: Frozen<List<Outlook>>,
+  best_conceivable: Score,
+  best: Score,
+  pub readonly progress: Progress,
+}
+
+pub fn Search.new(day: Day, to_beat: Score) -> Search {
+  hour_ends = outlook.at_hour_ends(day)
+  best_conceivable = outlook.score_at_start(day, hour_ends)
+  Search {
+    hour_ends: Frozen.of(hour_ends),
+    best_conceivable,
+    best: to_beat,
+    progress: :sweeping(Sweep(day, coarsest(day), to_beat)),
+  }
+}
+
+// Does one slice of work. If that finishes a sweep which beat all before it, returns what it found.
+pub fn Search.advance(edit self, day: Day) -> Found? {
+  :sweeping(current) = @progress else return none
+  var sweep = current, weighed = 0
+  while not sweep.is_over(day) {
+    if weighed >= choices_per_slice {
+      @progress = :sweeping(sweep)
+      return none
+    }
+
+    weighed += sweep.step(day, @hour_ends.value)
+  }
+
+  found = sweep.best(day)
+  if found is some(better) { @best = better.score }
+  @progress = @after_sweep(day, sweep)
+  found
+}
+
+fn Search.after_sweep(self, day: Day, sweep: Sweep) -> Progress {
+  missed_nothing = sweep.resolution.tank_step == finest_step(day) and not sweep.was_crowded
+  if missed_nothing or @best == @best_conceivable { return :optimal }
+  resolution = refined(day, sweep.resolution, sweep.was_crowded) else return :exhausted
+  :sweeping(Sweep(day, resolution, @best))
+}
+
+// The greatest number that divides all of the day's amounts. Once it's settled which chillers run,
+// the rest is a flow problem, so some best plan has only multiples of this.
+fn finest_step(day: Day) -> Int {
+  var step = Int(day.tank.capacity).gcd(day.tank.level)
+  for demand in day.demand { step = step.gcd(demand) }
+  for chiller in day.chillers { step = step.gcd(chiller.capacity).gcd(chiller.min_output) }
+  max(step, 1)  // It's 0 if they all are.
+}
+
+// How many bands a sweep needs, from a whole hour's demand unmet up to a full tank.
+fn level_count(day: Day, tank_step: Int) -> Int {
+  peak = day.demand.max() else panic("a day has at least one hour")
+  (day.tank.capacity + peak) / tank_step + 1
+}
+
+fn coarsest(day: Day) -> Resolution {
+  var tank_step = finest_step(day)
+  while level_count(day, tank_step) > first_levels { tank_step *= 2 }
+  Resolution { tank_step, width: first_width }
+}
+
+// Halves the tank step, and doubles the width if the last sweep ran out of room.
+fn refined(day: Day, last: Resolution, was_crowded: Bool) -> Resolution? {
+  room = min(max_candidates, max_choices / (day.hours() * day.chillers.size))
+  halved = max(last.tank_step / 2, finest_step(day))
+  can_halve = level_count(day, halved) <= min(max_levels, room / last.width)
+  tank_step = if can_halve { halved } else { last.tank_step }
+
+  widest = min(max_width, room / level_count(day, tank_step))
+  width = if was_crowded { min(2 * last.width, widest) } else { last.width }
+  next = Resolution { tank_step, width }
+  if next == last { none } else { next }
+}
