@@ -1,7 +1,9 @@
 // These tests run the real main on a simulated network and clock.
 import json
+import tasks
 import server/scenarios { checkpoint, send_sigterm, write_bytes, write_bytes_until }
-import ./protocol { Message, Offer }
+import ./protocol { Done, Message, Offer }
+import ./score { Score }
 
 // Cheap at night and dear by day, with a tank that can hold most of the day's demand.
 const small_day = `{"demand":[0,0,4,4],"prices":[10,10,40,40],"tank":{"capacity":6,"level":0},`
@@ -35,6 +37,66 @@ test "a call's first plan follows the demand" with scenarios {
     expect first.id == "hot" and first.chillers == ["A"]
     expect first.plan.hours.map(hour => hour.produced) == [0, 0, 4, 4]
     expect first.plan.cost == 32_000
+  })
+}
+
+test "later plans store cold while it's cheap" with scenarios {
+  with_server(() => {
+    messages = exchange("a", call_line("hot", small_day))
+    last = offers(messages).last() else panic("there's no plan")
+    expect last.tank_step is not none
+    expect last.plan.hours[1].tank_level == 6
+    expect messages.last()
+      == :done(Done { id: "hot", reason: :optimal, shortfall: 0, cost: 14_000 })
+  })
+}
+
+test "a plan that serves more is sent even though it costs more" with scenarios {
+  with_server(() => {
+    // Following the demand notices it too late to fit a two-hour run.
+    day = small_day.replace("[0,0,4,4]", "[0,0,0,4]")
+    scores = offers(exchange("a", call_line("late", day))).map(offer => offer.plan.score())
+    expect scores.first() == Score { shortfall: 4, cost: 0 }
+    expect scores.last() == Score { shortfall: 0, cost: 4000 }
+  })
+}
+
+test "a call with no time at all still gets a plan" with scenarios {
+  with_server(() => {
+    day = small_day.replace("[0,0,4,4]", "[7,1]").replace("[10,10,40,40]", "[10,40]")
+    reply = write_bytes("a", call_line("now", day, deadline_ms: 0), 1s)
+    expect reply.bytes().utf8_lossy().lines() == [
+      `{"type":"plan","id":"now","chillers":["A"],"plan":{"shortfall":2,"cost":13000,"hours":[`
+        + `{"outputs":[5],"produced":5,"tank_change":0,"tank_level":0,`
+        + `"served":5,"shortfall":2,"cost":5000},`
+        + `{"outputs":[2],"produced":2,"tank_change":1,"tank_level":1,`
+        + `"served":1,"shortfall":0,"cost":8000}]}}`,
+      `{"type":"done","id":"now","reason":"deadline","shortfall":2,"cost":13000}`,
+    ]
+  })
+}
+
+test "calls made at the same time each get their own day's plans" with scenarios {
+  calls = [
+    call_line("usual", small_day),
+    call_line("mild", small_day.replace("[0,0,4,4]", "[0,0,2,3]")),
+    call_line("broken", small_day.replace(`"A"`, `"A","down_hours":[2,3]`)),
+  ]
+  with_server(() => {
+    streams = simulate(only: [], () => tasks.map_index(3, i => exchange("client-{i}", calls[i])))
+    expect streams.filter_map(messages => messages.last()) == [
+      :done(Done { id: "usual", reason: :optimal, shortfall: 0, cost: 14_000 }),
+      :done(Done { id: "mild", reason: :optimal, shortfall: 0, cost: 5000 }),
+      :done(Done { id: "broken", reason: :optimal, shortfall: 2, cost: 6000 }),
+    ]
+  })
+}
+
+test "one connection's calls are answered in turn" with scenarios {
+  with_server(() => {
+    together = exchange("a", call_line("one", small_day) + call_line("two", small_day), calls: 2)
+    first = exchange("b", call_line("one", small_day))
+    expect together == first + exchange("b", call_line("two", small_day))
   })
 }
 

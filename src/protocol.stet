@@ -1,5 +1,6 @@
 // The messages on the wire. Each is one line of JSON.
 import json { Json }
+import server/listener { Connection }
 import ./day { Day, Name }
 import ./plan { Plan }
 
@@ -12,10 +13,14 @@ pub data Call is Json { id: Name, deadline_ms: DeadlineMs, day: Day }
 pub type Message = plan(Offer) | done(Done) | error(Refusal)
 pub Message is Json { tag = :member("type") }
 
-// `chillers` names the columns of each hour's outputs.
-pub data Offer { id: Text, chillers: List<Text>, plan: Plan }
+// `chillers` names the columns of each hour's outputs. `tank_step` is the resolution at which the
+// plan was found, which a call's first plan doesn't have.
+pub data Offer { id: Text, tank_step: Int?, chillers: List<Text>, plan: Plan }
 
-pub data Done { id: Text }
+// `shortfall` and `cost` repeat those of the call's last plan.
+pub data Done { id: Text, reason: Ending, shortfall: Int, cost: Int }
+pub type Ending = optimal | search_limit | deadline | shutdown
+
 pub data Refusal { code: ErrorCode, message: Text }
 pub type ErrorCode = bad_call | too_long | busy
 
@@ -27,3 +32,8 @@ pub fn parse_call(line: [u8]) -> Call {
 }
 
 pub fn Message.line(self) -> Text { json.encode(self) + "\n" }
+
+pub fn send(edit connection: Connection, message: Message) {
+  connection.send(message.line())
+  connection.flush()  // Otherwise it's held back if the client's next call has already arrived.
+}

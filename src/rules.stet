@@ -60,3 +60,8 @@ spec fn is_running(outputs: [Int], at: Int) -> Bool { 0 <= at < outputs.size and
 spec fn runs_for(outputs: [Int], start: Int, length: Int) -> Bool {
   every at in start..start + length { is_running(outputs, at) }
 }
+
+pub spec fn improves_on(new: Plan, earlier: Plan) -> Bool {
+  new.shortfall <= earlier.shortfall
+    and (new.shortfall < earlier.shortfall or new.cost < earlier.cost)
+}

@@ -1,0 +1,100 @@
+// Answers one call: a first plan at once, and then each better one that's found in time.
+import cores
+import tasks
+import server/listener { Connection }
+import ./baseline
+import ./day { Day }
+import ./plan { Plan, Schedule, settle }
+import ./protocol { Call, Done, Ending, Message, Offer, send }
+import ./rules
+import ./search { Search }
+import ./sweep { Found }
+
+// The search stops this long before the deadline, so that the last message is in time too.
+const wrap_up_time = 20ms
+
+const overload_pause = 10ms
+
+pub fn answer(edit connection: Connection, call: Call) {
+  // Every plan that's sent is workable for this call's day.
+  claim before send(_, message) {
+    if message is :plan(offer) {
+      offer.id == call.id and rules.is_workable(call.day, offer.plan)
+    }
+  }
+
+  // It improves on every plan that was sent before it.
+  claim before send(_, message) {
+    every send(_, earlier) returned _ {
+      if message is :plan(new) and earlier is :plan(sent) { rules.improves_on(new.plan, sent.plan) }
+    }
+  }
+
+  // No call is reported done without a plan.
+  claim before send(_, message) {
+    if message is :done(_) {
+      any send(_, earlier) returned _ { earlier is :plan(_) }
+    }
+  }
+
+  allowed = Duration.from_ms(call.deadline_ms)
+  stop_at = Clock.monotonic() + allowed - min(wrap_up_time, allowed / 2)
+
+  // This is made on the connection's own core, so it never waits in line behind other searches.
+  var best = checked_plan(call.day, baseline.follow_demand(call.day))
+  send(edit connection, offer(call, best, none))
+
+  var search: Search? = none
+  loop {
+    time_left = stop_at - Clock.monotonic()
+    if ending(search, time_left, listener.is_draining()) is some(reason) {
+      done = Done { id: call.id, reason, shortfall: best.shortfall, cost: best.cost }
+      return send(edit connection, :done(done))
+    }
+
+    (advanced, found) = run_slice(call.day, search, best, time_left) else continue
+    search = advanced
+    if found is some(better) {
+      plan = checked_plan(call.day, better.schedule)
+      if plan.score() >= best.score() { panic("the search's schedule is no improvement") }
+      send(edit connection, offer(call, plan, better.tank_step))
+      best = plan
+    }
+  }
+}
+
+// Why the call should end now, or none if it should go on.
+fn ending(search: Search?, time_left: Duration, is_draining: Bool) -> Ending? {
+  match search?.progress {
+    some(:optimal) => :optimal
+    some(:exhausted) => :search_limit
+    some(:sweeping(_)) | none => {
+      if time_left <= 0s { :deadline } else if is_draining { :shutdown } else { none }
+    }
+  }
+}
+
+// Begins or advances the search on a helper thread. Returns none if the time ran out, or if too
+// much work was waiting for the helpers.
+fn run_slice(day: Day, search: Search?, best: Plan, time_left: Duration) -> (Search, Found?)? {
+  tasks.limit_waits(time_left, () => {
+    outcome = cores.compute(() => {
+      var next = search else Search(day, best.score())
+      found = next.advance(day)
+      (next, found)
+    })
+
+    if outcome is none { _ = tasks.sleep(overload_pause) }
+    outcome
+  })
+}
+
+// Only a bug in a planner can make a schedule unworkable. The panic ends just this connection.
+fn checked_plan(day: Day, schedule: Schedule) -> Plan {
+  settle(day, schedule) catch flaw { panic("a planner's schedule is unworkable: {flaw}") }
+}
+
+fn offer(call: Call, plan: Plan, tank_step: Int?) -> Message {
+  chillers: List<Text> = call.day.chillers.map(chiller => chiller.name)
+  :plan(Offer { id: call.id, tank_step, chillers, plan })
+}
