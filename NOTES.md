@@ -12,6 +12,9 @@
   the best plans tend to use it up. To keep some for tomorrow, send tomorrow's hours too.
 - **What must a running chiller make?** The spec gives no lowest load, and without one a minimum
   running time would mean nothing. Here it's `min_output`, or one unit if that's left out.
+- **Should a burst of callers wait in line?** The listener's default paces new callers after heavy
+  work, which made first plans up to 2.9 s late in a burst of 140. Here `queues_new_callers` is off,
+  so that deadlines hold. The listener's timeouts, size limits and slots are all kept.
 
 ## Rules that must always hold
 1. Every unit is accounted for: in each hour, what's made, less what the tank gains, is what's

@@ -8,6 +8,11 @@ pub const options: listener.Options = listener.Options {
   shutdown_timeout: 4s,
   files_per_connection: 0,
   memory_per_connection: 80 << 20,  // for the largest sweep
+
+  // Once calls have searched for long, the listener would admit a burst of new ones some 20 ms
+  // apart, and they'd miss their deadlines. A first plan takes under a millisecond, and searches
+  // already wait in line for the helper threads.
+  queues_new_callers: false,
 }
 
 pub fn handle_connection(edit connection: listener.Connection) {

@@ -1,0 +1,160 @@
+#!/usr/bin/env python3
+"""Tries the built server for what a simulation can't show: real deadlines, load and the largest
+calls. PROGRAM is the server, and PORT is a free port. Every plan is audited as it was received."""
+import json
+import os
+import random
+import socket
+import subprocess
+import time
+from concurrent.futures import ThreadPoolExecutor
+
+PORT = int(os.environ["PORT"])
+
+# Allows for this script's own threads, and for a machine that's busy with other tests.
+SLACK_SECONDS = 0.25
+
+LOAD_PERCENT = [45, 42, 40, 39, 39, 42, 50, 60, 70, 78, 85, 91,
+                96, 99, 100, 100, 97, 92, 84, 76, 68, 61, 55, 49]
+
+
+def make_call(seed, deadline_ms, chiller_count=32, hours=48):
+    """A hard day: its amounts aren't round, and its chillers can hardly turn down."""
+    rng = random.Random(seed)
+    chillers = []
+    for index in range(chiller_count):
+        capacity = rng.randint(300_000, 1_000_000)
+        chillers.append({
+            "name": f"chiller {index}",
+            "capacity": capacity,
+            "min_output": capacity * 9 // 10,
+            "wh_per_unit": rng.randint(550, 900),
+            "min_run_hours": rng.randint(2, 6),
+            "down_hours": rng.sample(range(hours), rng.choice([0, 0, 0, 2])),
+        })
+    total = sum(chiller["capacity"] for chiller in chillers)
+    return {"id": f"call {seed}", "deadline_ms": deadline_ms, "day": {
+        "demand": [total * LOAD_PERCENT[hour % 24] // 120 for hour in range(hours)],
+        "prices": [LOAD_PERCENT[hour % 24] // 3 + rng.randint(5, 15) for hour in range(hours)],
+        "tank": {"capacity": 2 * total, "level": total // 7},
+        "chillers": chillers,
+    }}
+
+
+def audit_plan(day, plan):
+    level = day["tank"]["level"]
+    assert len(plan["hours"]) == len(day["demand"])
+    for hour, demand, price in zip(plan["hours"], day["demand"], day["prices"]):
+        level += hour["tank_change"]
+        assert 0 <= level == hour["tank_level"] <= day["tank"]["capacity"]
+        assert sum(hour["outputs"]) == hour["produced"] == hour["served"] + hour["tank_change"]
+        assert 0 <= hour["served"] <= demand == hour["served"] + hour["shortfall"]
+        assert hour["cost"] == sum(price * output * chiller["wh_per_unit"]
+                                   for output, chiller in zip(hour["outputs"], day["chillers"]))
+    for total in ("cost", "shortfall"):
+        assert plan[total] == sum(hour[total] for hour in plan["hours"])
+    for index, chiller in enumerate(day["chillers"]):
+        outputs = [hour["outputs"][index] for hour in plan["hours"]]
+        assert all(chiller["min_output"] <= out <= chiller["capacity"] for out in outputs if out)
+        assert not any(outputs[hour] for hour in chiller["down_hours"])
+        runs = "".join("x" if output else " " for output in outputs).split()
+        assert all(len(run) >= chiller["min_run_hours"] for run in runs)
+
+
+class Exchange:
+    """One call, on a connection of its own."""
+
+    def __init__(self, call):
+        self.call = call
+        self.socket = socket.create_connection(("127.0.0.1", PORT), timeout=60)
+        self.socket.sendall(json.dumps(call).encode() + b"\n")
+        self.sent_at = time.monotonic()
+
+    def finish(self):
+        self.socket.shutdown(socket.SHUT_WR)  # A client that has no more to say is still answered.
+        with self.socket, self.socket.makefile("rb") as stream:
+            self.received = stream.read()
+        self.seconds = time.monotonic() - self.sent_at
+        return self
+
+    def audit(self):
+        """Checks the whole stream, and returns its plans and the reason that it ended."""
+        *messages, done = map(json.loads, self.received.splitlines())
+        assert all(message["id"] == self.call["id"] for message in messages + [done])
+        plans = [message["plan"] for message in messages if message["type"] == "plan"]
+        for plan in plans:
+            audit_plan(self.call["day"], plan)
+        scores = [(plan["shortfall"], plan["cost"]) for plan in plans]
+        assert all(later < earlier for earlier, later in zip(scores, scores[1:]))
+        assert scores[-1] == (done["shortfall"], done["cost"])
+        steps = [message["tank_step"] for message in messages[1:]]
+        assert steps == sorted(steps, reverse=True)
+        assert self.seconds < self.call["deadline_ms"] / 1000 + SLACK_SECONDS, self.seconds
+        return plans, done["reason"]
+
+
+def largest_plant_improves_until_its_deadline():
+    plans, reason = Exchange(make_call(1, 1000)).finish().audit()
+    assert reason == "deadline" and len(plans) >= 2
+    assert plans[-1]["shortfall"] == 0 and plans[-1]["cost"] < 0.97 * plans[0]["cost"]
+
+
+def largest_numbers_are_exact():
+    for price in (100_000, -100_000):
+        plans, reason = Exchange({"id": "x" * 100, "deadline_ms": 600_000, "day": {
+            "demand": [100_000_000] * 48,
+            "prices": [price] * 48,
+            "tank": {"capacity": 100_000_000, "level": 99_999_999},
+            "chillers": [{"name": f"{index:0100}", "capacity": 1_000_000, "min_output": 1,
+                          "wh_per_unit": 10_000, "min_run_hours": 48, "down_hours": []}
+                         for index in range(32)],
+        }}).finish().audit()
+        assert reason == "optimal" and plans[-1]["cost"] == 48 * 32 * 10**10 * price
+
+
+def a_crowd_of_calls_all_meet_their_deadlines():
+    """This has to follow a long call, since only then would the listener pace new callers."""
+    calls = [make_call(seed, 4000) for seed in range(40)]
+    with ThreadPoolExecutor(len(calls)) as pool:
+        crowd = pool.map(lambda call: Exchange(call).finish(), calls)
+        time.sleep(1)
+        urgent = Exchange(make_call(98, 50)).finish()
+        small = Exchange(make_call(99, 2000, chiller_count=4, hours=24)).finish()
+    urgent.audit()
+    assert len(small.audit()[0]) >= 2, "the crowd kept a late call from being searched"
+    for exchange in crowd:
+        assert exchange.audit()[1] == "deadline"
+
+
+def rude_clients_hold_up_nobody():
+    Exchange(make_call(3, 600_000)).socket.close()
+    with socket.create_connection(("127.0.0.1", PORT)) as never_reads:
+        never_reads.setblocking(False)
+        never_reads.send((json.dumps(make_call(4, 0)).encode() + b"\n") * 2000)
+        Exchange(make_call(5, 50)).finish().audit()
+
+
+def a_shutdown_ends_a_call_with_its_best_plan(server):
+    exchange = Exchange(make_call(2, 600_000))
+    time.sleep(0.3)
+    server.terminate()
+    assert exchange.finish().audit()[1] == "shutdown"
+    assert server.wait(10) == 0
+
+
+def main():
+    command = [os.environ["PROGRAM"], "--listen", f"127.0.0.1:{PORT}"]
+    with subprocess.Popen(command, stdout=subprocess.PIPE) as server:
+        try:
+            assert server.stdout.readline().startswith(b"listening on")
+            largest_plant_improves_until_its_deadline()
+            largest_numbers_are_exact()
+            a_crowd_of_calls_all_meet_their_deadlines()
+            rude_clients_hold_up_nobody()
+            a_shutdown_ends_a_call_with_its_best_plan(server)
+        finally:
+            server.kill()
+
+
+if __name__ == "__main__":
+    main()
