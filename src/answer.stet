@@ -37,6 +37,8 @@ pub fn answer(edit connection: Connection, call: Call) {
     }
   }
 
+  claim never uses Connection.send except [send]
+
   allowed = Duration.from_ms(call.deadline_ms)
   stop_at = Clock.monotonic() + allowed - min(wrap_up_time, allowed / 2)
 

@@ -27,3 +27,20 @@ test "even the narrowest sweep never runs into a dead end" (seed: u64) {
   found = swept(day, Resolution { tank_step: 100, width: 1 }, any_plan)
   expect (found is none) == day.chillers.is_empty()
 }
+
+test "a narrow sweep that misses the best plan knows that it was crowded" {
+  set_time_limit(120s)
+  var misses = 0
+  for seed in 0..1000 {
+    day = tiny_day(u64(seed))
+    outlooks = at_hour_ends(day)
+    var sweep = Sweep(day, Resolution { tank_step: 1, width: 1 }, any_plan)
+    while not sweep.is_over(day) { _ = sweep.step(day, outlooks) }
+    if sweep.best(day)?.score != swept(day, finest, any_plan) {
+      expect sweep.was_crowded
+      misses += 1
+    }
+  }
+
+  expect misses > 0
+}
