@@ -32,3 +32,7 @@
 - Demand goes unserved only in an hour that ends with the tank empty. Cold is never held back for a
   later hour's customers.
 - A breakdown is known in advance, so a chiller isn't started if one would cut its run short.
+- The search stops 20 ms before the deadline, or halfway to one that's under 40 ms.
+- A client may close its sending side and still be answered. So one that has gone is noticed only
+  when a plan is next sent to it, and until then its search goes on.
+- A connection that's silent for 60 s between calls is closed.
