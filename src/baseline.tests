@@ -1,6 +1,6 @@
 import ./day { Chiller, Tank }
 import ./plan { settle }
-import ./sample_days { tiny_day }
+import ./sample_days { awkward_day, tiny_day }
 
 fn two_chillers(tank_capacity: Int) -> Day {
   Day {
@@ -25,6 +25,14 @@ test "a chiller isn't started if its minimum run would overflow the tank" {
 test "every day gets a workable first plan" {
   for seed in 0..5000 {
     day = tiny_day(u64(seed))
+    expect settle(day, follow_demand(day)).hours.size == day.hours()
+  }
+}
+
+test "a large, awkward day gets a workable first plan" {
+  set_time_limit(120s)
+  for seed in 0..500 {
+    day = awkward_day(u64(seed))
     expect settle(day, follow_demand(day)).hours.size == day.hours()
   }
 }

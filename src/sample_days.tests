@@ -43,3 +43,42 @@ pub fn scaled(day: Day, factor: Int) -> Day {
     }),
   }
 }
+
+// A day of any size that a call may have. Nothing in it is round, and it leans toward what corners
+// a planner: a small tank, long runs, chillers that can't turn down, and prices below 0.
+pub fn awkward_day(seed: u64) -> Day {
+  var rng = random.new(seed)
+  hours = one_of(edit rng, [48, 24, 1 + rng.below(48)])
+  count = one_of(edit rng, [32, 1 + rng.below(32), 1 + rng.below(8), 1 + rng.below(8)])
+  largest = one_of(edit rng, [1_000_000, 9973, 17])
+  longest_run = one_of(edit rng, [48, hours, 12, 4])
+  var chillers = List<Chiller>()
+  for index in 0..count {
+    capacity = 1 + rng.below(largest)
+    chillers.push(Chiller {
+      name: "{index}",
+      capacity,
+      min_output: one_of(edit rng, [capacity, 1, 1 + rng.below(capacity)]),
+      wh_per_unit: 1 + rng.below(10_000),
+      min_run_hours: 1 + rng.below(longest_run),
+      down_hours: List.filled_by(one_of(edit rng, [0, 0, 1, 3]), _ => rng.below(hours)),
+    })
+  }
+
+  plant = chillers.sum(chiller => chiller.capacity)
+  tank_capacity = one_of(edit rng, [0, 1, rng.below(largest), rng.below(3 * plant), 100_000_000])
+  peak = one_of(edit rng, [largest, plant / 2, plant, 3 * plant])
+  dearest = one_of(edit rng, [100_000, 50, 1])
+  cheapest = one_of(edit rng, [-100_000, -dearest, 0])
+  Day {
+    demand: List.filled_by(hours, _ => if rng.below(5) == 0 { 0 } else { rng.below(peak + 1) }),
+    prices: List.filled_by(hours, _ => cheapest + rng.below(dearest - cheapest + 1)),
+    tank: Tank {
+      capacity: tank_capacity,
+      level: one_of(edit rng, [0, tank_capacity, rng.below(tank_capacity + 1)]),
+    },
+    chillers,
+  }
+}
+
+fn one_of(edit rng: random.Rng, choices: [Int]) -> Int { choices[rng.below(choices.size)] }

@@ -1,9 +1,9 @@
 import ./model
-import ./outlook { at_hour_ends }
+import ./outlook { at_hour_ends, score_at_start }
 import ./plan { settle }
-import ./sample_days { tiny_day }
+import ./sample_days { awkward_day, tiny_day }
 
-const any_plan = Score { shortfall: 1_000_000 }
+const any_plan = Score { shortfall: Int.max_value() }
 const finest = Resolution { tank_step: 1, width: 1000 }
 
 fn swept(day: Day, resolution: Resolution, to_beat: Score) -> Score? {
@@ -43,4 +43,16 @@ test "a narrow sweep that misses the best plan knows that it was crowded" {
   }
 
   expect misses > 0
+}
+
+// With nothing to beat, every sweep has to end in a schedule, which `swept` then checks.
+test "a sweep of a large, awkward day ends in a workable plan, and scores it exactly" {
+  set_time_limit(120s)
+  for seed in 0..150 {
+    day = awkward_day(u64(seed))
+    span = day.tank.capacity + (day.demand.max() else panic("a day has at least one hour"))
+    resolution = Resolution { tank_step: span / (1 + seed % 5) + 1, width: 1 + seed % 3 }
+    score = swept(day, resolution, any_plan) else panic("day {seed} ran into a dead end")
+    expect score_at_start(day, at_hour_ends(day)) <= score
+  }
 }

@@ -41,6 +41,36 @@ def make_call(seed, deadline_ms, chiller_count=32, hours=48):
     }}
 
 
+def make_awkward_call(seed, deadline_ms):
+    """Any day within the limits, leaning toward small tanks, long runs and prices below 0."""
+    rng = random.Random(seed)
+    hours = rng.choice([48, 24, rng.randint(1, 48)])
+    largest = rng.choice([1_000_000, 9973, 17])
+    longest_run = rng.choice([48, hours, 12, 4])
+    chillers = []
+    for index in range(rng.choice([32, rng.randint(1, 32), rng.randint(0, 8)])):
+        capacity = rng.randint(1, largest)
+        chillers.append({
+            "name": f"{rng.randrange(100)} \"\u0645\u0628\u0631\u062f\"\n{index}",
+            "capacity": capacity,
+            "min_output": rng.choice([capacity, 1, rng.randint(1, capacity)]),
+            "wh_per_unit": rng.randint(1, 10_000),
+            "min_run_hours": rng.randint(1, longest_run),
+            "down_hours": rng.choices(range(hours), k=rng.choice([0, 0, 1, 3])),
+        })
+    total = sum(chiller["capacity"] for chiller in chillers)
+    tank = rng.choice([0, 1, rng.randint(0, largest), rng.randint(0, 3 * total), 100_000_000])
+    peak = rng.choice([largest, total // 2, total, 3 * total])
+    dearest = rng.choice([100_000, 50, 1])
+    cheapest = rng.choice([-100_000, -dearest, 0])
+    return {"id": f"awkward {seed}", "deadline_ms": deadline_ms, "day": {
+        "demand": [rng.randint(0, peak) if rng.randrange(5) else 0 for _ in range(hours)],
+        "prices": [rng.randint(cheapest, dearest) for _ in range(hours)],
+        "tank": {"capacity": tank, "level": rng.choice([0, tank, rng.randint(0, tank)])},
+        "chillers": chillers,
+    }}
+
+
 def audit_plan(day, plan):
     level = day["tank"]["level"]
     assert len(plan["hours"]) == len(day["demand"])
@@ -112,6 +142,15 @@ def largest_numbers_are_exact():
         assert reason == "optimal" and plans[-1]["cost"] == 48 * 32 * 10**10 * price
 
 
+def awkward_days_get_workable_plans():
+    """The built server reaches much finer sweeps than the unoptimized tests have time for."""
+    calls = [make_awkward_call(seed, 200) for seed in range(150)]
+    with ThreadPoolExecutor(3) as pool:
+        exchanges = list(pool.map(lambda call: Exchange(call).finish(), calls))
+    improved = [exchange for exchange in exchanges if len(exchange.audit()[0]) >= 2]
+    assert len(improved) >= len(calls) // 2
+
+
 def a_crowd_of_calls_all_meet_their_deadlines():
     """This has to follow a long call, since only then would the listener pace new callers."""
     calls = [make_call(seed, 4000) for seed in range(40)]
@@ -149,6 +188,7 @@ def main():
             assert server.stdout.readline().startswith(b"listening on")
             largest_plant_improves_until_its_deadline()
             largest_numbers_are_exact()
+            awkward_days_get_workable_plans()
             a_crowd_of_calls_all_meet_their_deadlines()
             rude_clients_hold_up_nobody()
             a_shutdown_ends_a_call_with_its_best_plan(server)
