@@ -1,14 +1,13 @@
 // Answers one call: a first plan at once, and then each better one that's found in time.
-import cores
 import tasks
 import server/listener { Connection }
 import ./baseline
 import ./day { Day }
+import ./helpers { Helpers, Slice }
 import ./plan { Plan, Schedule, settle }
 import ./protocol { Call, Done, Ending, Message, Offer, send }
 import ./rules
 import ./search { Search }
-import ./sweep { Found }
 
 // The search stops this long before the deadline, so that the last message is in time too.
 const wrap_up_time = 20ms
@@ -54,9 +53,9 @@ pub fn answer(edit connection: Connection, call: Call) {
       return send(edit connection, :done(done))
     }
 
-    (advanced, found) = run_slice(call.day, search, best, time_left) else continue
-    search = advanced
-    if found is some(better) {
+    slice = run_slice(call.day, search, best, time_left) else continue
+    search = slice.search
+    if slice.found is some(better) {
       plan = checked_plan(call.day, better.schedule)
       if plan.score() >= best.score() { panic("the search's schedule is no improvement") }
       send(edit connection, offer(call, plan, better.tank_step))
@@ -78,16 +77,11 @@ fn ending(search: Search?, time_left: Duration, is_draining: Bool) -> Ending? {
 
 // Begins or advances the search on a helper thread. Returns none if the time ran out, or if too
 // much work was waiting for the helpers.
-fn run_slice(day: Day, search: Search?, best: Plan, time_left: Duration) -> (Search, Found?)? {
+fn run_slice(day: Day, search: Search?, best: Plan, time_left: Duration) -> Slice? {
   tasks.limit_waits(time_left, () => {
-    outcome = cores.compute(() => {
-      var next = search else Search(day, best.score())
-      found = next.advance(day)
-      (next, found)
-    })
-
-    if outcome is none { _ = tasks.sleep(overload_pause) }
-    outcome
+    if Helpers.advance(day, search, best.score()) is :ok(some(slice)) { return slice }
+    _ = tasks.sleep(overload_pause)
+    none
   })
 }
 

@@ -1,8 +1,12 @@
 // These tests run the real main on a simulated network and clock.
 import json
+import sim
 import tasks
-import server/scenarios { checkpoint, send_sigterm, write_bytes, write_bytes_until }
-import ./protocol { Done, Message, Offer }
+import server/scenarios { checkpoint, send_sigterm, wait, write_bytes, write_bytes_until }
+import ./day { Day }
+import ./helpers { Helpers, next_slice }
+import ./search { Search }
+import ./protocol { Done, Ending, Message, Offer }
 import ./score { Score }
 
 // Cheap at night and dear by day, with a tank that can hold most of the day's demand.
@@ -18,8 +22,8 @@ fn with_server(scenario: fn()) {
 }
 
 // Sends the text, and returns every message up to the end of that many calls.
-fn exchange(connection: Str, text: Str, calls: Int = 1) -> List<Message> {
-  reply = write_bytes_until(connection, text, 30s, so_far => {
+fn exchange(connection: Str, text: Str, calls: Int = 1, timeout: Duration = 30s) -> List<Message> {
+  reply = write_bytes_until(connection, text, timeout, so_far => {
     received = so_far.bytes().utf8_lossy()
     received.count(`"type":"done"`) == calls and received.ends_with("\n")
   })
@@ -123,5 +127,91 @@ test "a shutdown doesn't wait for an idle client" with scenarios {
     send_sigterm()
     expect since.exit_codes() == [0]
     expect checkpoint().at - since.at < 1000
+  })
+}
+
+// Helpers that take this long over each slice, and then do it, or else say that they're overloaded.
+type SlowHelpers { slice_time: Duration, is_overloaded: Bool = false }
+
+SlowHelpers is Helpers {
+  fn advance(self, day: Day, search: Search?, to_beat: Score) -> Helpers.advance {
+    if tasks.sleep(@slice_time) is not :woke or @is_overloaded { return :ok(none) }
+    :ok(next_slice(day, search, to_beat))
+  }
+}
+
+// Returns a call's messages, and how long the server took over them. A scene's network adds about
+// 5 ms, and its client listens for 100 ms more.
+fn timed_call(connection: Str, day: Str, deadline_ms: Int) -> (List<Message>, Duration) {
+  sim.set_max_delay(0s)
+  sent_at = Clock.monotonic()
+  messages = exchange(connection, call_line("hot", day, deadline_ms), timeout: 11m)
+  (messages, Clock.monotonic() - sent_at - 105ms)
+}
+
+// The network's delay varies a little each way.
+fn is_about(took: Duration, expected: Duration) -> Bool { expected - 2ms <= took <= expected + 2ms }
+
+const out_of_time = Message.done(Done { id: "hot", reason: :deadline, shortfall: 0, cost: 32_000 })
+
+test "a call ends 20 ms before its deadline, or halfway to a short one, even during a slice"
+    with scenarios, Helpers = SlowHelpers { slice_time: 1h } {
+  with_server(() => {
+    for (deadline_ms, ends_ms) in [(12, 6), (30, 15), (40, 20), (50, 30), (600_000, 599_980)] {
+      (messages, took) = timed_call("a", small_day, deadline_ms)
+      expect messages[1..] == [out_of_time]
+      expect is_about(took, Duration.from_ms(ends_ms))
+    }
+  })
+}
+
+test "a call keeps trying overloaded helpers, and still ends in time"
+    with scenarios, Helpers = SlowHelpers { slice_time: 0s, is_overloaded: true } {
+  with_server(() => {
+    (messages, took) = timed_call("a", small_day, 115)
+    expect messages[1..] == [out_of_time] and is_about(took, 95ms)
+    expect Helpers.advance.calls.size == 10  // It pauses between tries.
+  })
+}
+
+// Its amounts are too fine for any sweep to reach single units.
+const odd_day =
+  `{"demand":[0,100003],"prices":[1,2],"tank":{"capacity":500000,"level":0},"chillers":`
+    + `[{"name":"A","capacity":90000,"min_output":20000,"wh_per_unit":1,"min_run_hours":2}]}`
+
+fn done_for(last_plan: Message, reason: Ending) -> Message {
+  :plan(offer) = last_plan else panic("that isn't a plan")
+  :done(Done { id: offer.id, reason, shortfall: offer.plan.shortfall, cost: offer.plan.cost })
+}
+
+test "calls that overlap each end at their own time, with their last plan and the true reason"
+    with scenarios, Helpers = SlowHelpers { slice_time: 100ms } {
+  calls = [(250, Ending.deadline), (450, :deadline), (60_000, :search_limit)]
+  with_server(() => {
+    ends = tasks.map_index(3, i => timed_call("client-{i}", odd_day, calls[i].0))
+    for i, (messages, _) in ends {
+      expect messages.size >= 3
+      expect messages.last() == done_for(messages[messages.size - 2], calls[i].1)
+    }
+
+    expect is_about(ends[0].1, 230ms) and is_about(ends[1].1, 430ms) and ends[2].1 < 2s
+  })
+}
+
+test "a shutdown ends a call with its best plan so far"
+    with scenarios, Helpers = SlowHelpers { slice_time: 100ms } {
+  with_server(() => {
+    since = checkpoint()
+    (messages, _) = tasks.all(
+      () => exchange("a", call_line("hot", odd_day)),
+      () => {
+        wait(250ms)
+        send_sigterm()
+      },
+    )
+
+    expect messages.size >= 3
+    expect messages.last() == done_for(messages[messages.size - 2], :shutdown)
+    expect since.exit_codes() == [0]
   })
 }

@@ -97,8 +97,9 @@ class Exchange:
     def __init__(self, call):
         self.call = call
         self.socket = socket.create_connection(("127.0.0.1", PORT), timeout=60)
-        self.socket.sendall(json.dumps(call).encode() + b"\n")
+        line = json.dumps(call).encode() + b"\n"
         self.sent_at = time.monotonic()
+        self.socket.sendall(line)
 
     def finish(self):
         self.socket.shutdown(socket.SHUT_WR)  # A client that has no more to say is still answered.
@@ -127,6 +128,14 @@ def largest_plant_improves_until_its_deadline():
     plans, reason = Exchange(make_call(1, 1000)).finish().audit()
     assert reason == "deadline" and len(plans) >= 2
     assert plans[-1]["shortfall"] == 0 and plans[-1]["cost"] < 0.97 * plans[0]["cost"]
+
+
+def a_call_ends_just_before_its_deadline():
+    """A busy machine may hold up some of these, but can't make one early. So there's no slack."""
+    exchanges = [Exchange(make_call(seed, 100)).finish() for seed in range(15)]
+    assert all(exchange.audit()[1] == "deadline" for exchange in exchanges)
+    seconds = sorted(exchange.seconds for exchange in exchanges)
+    assert 0.079 <= seconds[0] and seconds[4] < 0.100, seconds
 
 
 def largest_numbers_are_exact():
@@ -187,6 +196,7 @@ def main():
         try:
             assert server.stdout.readline().startswith(b"listening on")
             largest_plant_improves_until_its_deadline()
+            a_call_ends_just_before_its_deadline()
             largest_numbers_are_exact()
             awkward_days_get_workable_plans()
             a_crowd_of_calls_all_meet_their_deadlines()
