@@ -13,6 +13,7 @@ import ./search { Search }
 const wrap_up_time = 20ms
 
 const overload_pause = 10ms
+const steps_freed_per_turn = 4
 
 pub fn answer(edit connection: Connection, call: Call) {
   // Every plan that's sent is workable for this call's day.
@@ -50,7 +51,9 @@ pub fn answer(edit connection: Connection, call: Call) {
     time_left = stop_at - Clock.monotonic()
     if ending(search, time_left, listener.is_draining()) is some(reason) {
       done = Done { id: call.id, reason, shortfall: best.shortfall, cost: best.cost }
-      return send(edit connection, :done(done))
+      send(edit connection, :done(done))
+      if take search is some(unfinished) { discard(unfinished) }
+      return
     }
 
     slice = run_slice(call.day, search, best, time_left) else continue
@@ -83,6 +86,15 @@ fn run_slice(day: Day, search: Search?, best: Plan, time_left: Duration) -> Slic
     _ = tasks.sleep(overload_pause)
     none
   })
+}
+
+// A large search takes over a millisecond to free, and many calls may share a deadline. So it's
+// freed a little at a time, while the others send their last messages.
+fn discard(take search: Search) {
+  var choices = search.into_choices()
+  while choices.size > steps_freed_per_turn and tasks.sleep(0s) is :woke {
+    choices.truncate(choices.size - steps_freed_per_turn)
+  }
 }
 
 // Only a bug in a planner can make a schedule unworkable. The panic ends just this connection.

@@ -3,7 +3,7 @@
 import ./day { Day }
 import ./outlook { Outlook }
 import ./score { Score }
-import ./sweep { Found, Resolution, Sweep }
+import ./sweep { Choices, Found, Resolution, Sweep }
 
 const first_levels = 4
 const first_width = 4
@@ -57,6 +57,14 @@ pub fn Search.advance(edit self, day: Day) -> Found? {
   if found is some(better) { @best = better.score }
   @progress = @after_sweep(day, sweep)
   found
+}
+
+// Keeps just the part that takes most of the memory.
+pub fn Search.into_choices(take self) -> Choices {
+  match take @progress {
+    :sweeping(sweep) => sweep.into_choices()
+    :optimal | :exhausted => []
+  }
 }
 
 fn Search.after_sweep(self, day: Day, sweep: Sweep) -> Progress {

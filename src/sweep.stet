@@ -11,13 +11,16 @@ import ./score { Score, unit_unserved }
 // `width` is how many unfinished plans are kept for each tank level.
 pub data Resolution { tank_step: Int, width: Int }
 
+// For each step so far, the choice that led to each of its candidates.
+pub type Choices = List<Frozen<List<Choice>>>
+
 // A sweep is copied to and from a helper thread between steps, so its large parts are frozen.
 pub type Sweep {
   pub readonly resolution: Resolution,
   to_beat: Score,
   candidates: Frozen<List<Candidate>>,
   hour_outlooks: Frozen<List<Outlook>>,
-  choices: List<Frozen<List<Choice>>> = [],  // those of every step's candidates
+  choices: Choices = [],
   pub readonly was_crowded: Bool = false,
 }
 
@@ -36,6 +39,8 @@ pub fn Sweep.new(day: Day, resolution: Resolution, to_beat: Score) -> Sweep {
 pub fn Sweep.is_over(self, day: Day) -> Bool {
   @candidates.is_empty() or @choices.size == day.hours() * day.chillers.size
 }
+
+pub fn Sweep.into_choices(take self) -> Choices { @choices }
 
 // Chooses the next chiller's output, and returns how many choices it weighed.
 pub fn Sweep.step(edit self, day: Day, at_hour_ends: [Outlook]) -> Int {

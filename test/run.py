@@ -8,6 +8,7 @@ import socket
 import subprocess
 import time
 from concurrent.futures import ThreadPoolExecutor
+from contextlib import contextmanager
 
 PORT = int(os.environ["PORT"])
 
@@ -190,20 +191,26 @@ def a_shutdown_ends_a_call_with_its_best_plan(server):
     assert server.wait(10) == 0
 
 
-def main():
+@contextmanager
+def running_server(**settings):
     command = [os.environ["PROGRAM"], "--listen", f"127.0.0.1:{PORT}"]
-    with subprocess.Popen(command, stdout=subprocess.PIPE) as server:
+    with subprocess.Popen(command, stdout=subprocess.PIPE, env={**os.environ, **settings}) as server:
         try:
             assert server.stdout.readline().startswith(b"listening on")
-            largest_plant_improves_until_its_deadline()
-            a_call_ends_just_before_its_deadline()
-            largest_numbers_are_exact()
-            awkward_days_get_workable_plans()
-            a_crowd_of_calls_all_meet_their_deadlines()
-            rude_clients_hold_up_nobody()
-            a_shutdown_ends_a_call_with_its_best_plan(server)
+            yield server
         finally:
             server.kill()
+
+
+def main():
+    with running_server() as server:
+        largest_plant_improves_until_its_deadline()
+        a_call_ends_just_before_its_deadline()
+        largest_numbers_are_exact()
+        awkward_days_get_workable_plans()
+        a_crowd_of_calls_all_meet_their_deadlines()
+        rude_clients_hold_up_nobody()
+        a_shutdown_ends_a_call_with_its_best_plan(server)
 
 
 if __name__ == "__main__":
