@@ -120,6 +120,36 @@ test "a line that's too long is refused" with scenarios {
   })
 }
 
+test "a connection is closed once it has been silent for 60 s" with scenarios {
+  // It has sent nothing, a whole call, or half of one.
+  sent = each("", call_line("hot", small_day), `{"id":`)
+  with_server(() => {
+    expect not write_bytes("a", sent, 100ms).is_closed()
+    expect not write_bytes("a", "", 59s).is_closed()
+    last = write_bytes("a", "", 2s)
+    expect last.is_closed() and last.bytes().is_empty()
+  })
+}
+
+test "neither waiting for an answer nor an earlier pause counts as silence"
+    with scenarios, Helpers = SlowHelpers { slice_time: 1h } {
+  with_server(() => {
+    for _ in 0..2 {
+      messages = exchange("a", call_line("hot", small_day, 90_000), timeout: 2m)
+      expect messages[1..] == [out_of_time]
+      expect not write_bytes("a", "", 59s).is_closed()
+    }
+  })
+}
+
+test "a call can be exactly 64 KB, and no more" with scenarios {
+  with_server(() => {
+    largest = call_line("hot", small_day).trim().pad_start(65_536) + "\n"
+    expect exchange("a", largest).last() is some(:done(_))
+    expect write_bytes("a", " " + largest, 1s).bytes().contains(`"code":"too_long"`)
+  })
+}
+
 test "a shutdown doesn't wait for an idle client" with scenarios {
   with_server(() => {
     _ = write_bytes("a", call_line("hot", small_day), 1s)

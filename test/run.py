@@ -191,6 +191,18 @@ def a_shutdown_ends_a_call_with_its_best_plan(server):
     assert server.wait(10) == 0
 
 
+def a_full_server_refuses_only_the_newcomer():
+    """The server has memory for four connections."""
+    admitted = [Exchange(make_call(seed, 1500)) for seed in range(4)]
+    for exchange in admitted:
+        assert exchange.socket.recv(1, socket.MSG_PEEK)
+    refused = Exchange(make_call(4, 0)).finish()
+    assert refused.received == b'{"type":"error","code":"busy","message":"the server is full"}\n'
+    with ThreadPoolExecutor(len(admitted)) as pool:
+        assert all(done.audit()[1] == "deadline" for done in pool.map(Exchange.finish, admitted))
+    Exchange(make_call(4, 0)).finish().audit()
+
+
 @contextmanager
 def running_server(**settings):
     command = [os.environ["PROGRAM"], "--listen", f"127.0.0.1:{PORT}"]
@@ -211,6 +223,8 @@ def main():
         a_crowd_of_calls_all_meet_their_deadlines()
         rude_clients_hold_up_nobody()
         a_shutdown_ends_a_call_with_its_best_plan(server)
+    with running_server(STET_MEMORY="640M"):
+        a_full_server_refuses_only_the_newcomer()
 
 
 if __name__ == "__main__":
