@@ -30,6 +30,47 @@ pub fn tiny_day(seed: u64) -> Day {
   }
 }
 
+// A day of up to 48 hours or up to 7 chillers, in amounts that are small enough for merit_model.
+// With few tank levels and many long runs to choose among, its sweeps often run out of room.
+pub fn tight_day(seed: u64) -> Day {
+  var rng = random.new(seed)
+  shapes = [(48, 3, 10), (24, 4, 8), (16, 5, 6), (12, 7, 4)]
+  (hours, count, longest_run) = shapes[rng.below(shapes.size)]
+  largest = one_of(edit rng, [1, 2, 2, 3, 8])
+  var chillers = List<Chiller>()
+  for index in 0..count {
+    capacity = 1 + rng.below(largest)
+    chillers.push(Chiller {
+      name: "{index}",
+      capacity,
+      min_output: one_of(edit rng, [capacity, capacity, 1 + rng.below(capacity)]),
+      wh_per_unit: 5 + rng.below(5),
+      min_run_hours: 2 + rng.below(longest_run - 1),
+      down_hours: List.filled_by(rng.below(2), _ => rng.below(hours)),
+    })
+  }
+
+  tank_capacity = rng.below(largest + 2)
+  Day {
+    demand: List.filled_by(hours, _ => rng.below(2 * largest + 3)),
+    prices: List.filled_by(hours, _ => rng.below(12) - 2),
+    tank: Tank { capacity: tank_capacity, level: rng.below(tank_capacity + 1) },
+    chillers,
+  }
+}
+
+// The same day in a plant of 32 chillers, of which the new ones are down throughout.
+pub fn among_broken_chillers(day: Day, seed: u64) -> Day {
+  var rng = random.new(seed), chillers = copy day.chillers
+  down_hours = List.filled_by(day.hours(), hour => hour)
+  for index in chillers.size..32 {
+    chillers.push(Chiller { ..day.chillers[0], name: "{index}", down_hours })
+  }
+
+  rng.shuffle(edit chillers)
+  Day { ..day, chillers }
+}
+
 // The same day, with every amount of cooling multiplied.
 pub fn scaled(day: Day, factor: Int) -> Day {
   Day {

@@ -1,8 +1,9 @@
 import ./baseline { follow_demand }
 import ./day { Chiller, Tank }
+import ./merit_model
 import ./model
 import ./plan { settle }
-import ./sample_days { awkward_day, scaled, tiny_day }
+import ./sample_days { among_broken_chillers, awkward_day, scaled, tight_day, tiny_day }
 
 // Runs a search to its end, or for that many slices, and checks each thing that it finds.
 fn searched(day: Day, max_slices: Int = Int.max_value()) -> Search {
@@ -27,6 +28,49 @@ test "the search ends with the model's best score" {
     search = searched(day)
     expect search.progress is :optimal
     expect search.best == model.best_score(day)
+  }
+}
+
+// What a search has found when it first finishes a sweep at the finest step.
+fn best_after_one_finest_sweep(day: Day) -> Score {
+  var search = Search(day, settle(day, follow_demand(day)).score())
+  var finest: Resolution? = none
+  while search.progress is :sweeping(sweep) and sweep.resolution == (finest else sweep.resolution) {
+    if sweep.resolution.tank_step == finest_step(day) { finest = sweep.resolution }
+    _ = search.advance(day)
+  }
+
+  search.best
+}
+
+test "a crowded search widens until it has the best plan, and only then calls it optimal" {
+  set_time_limit(240s)
+  var widened_to_optimal = 0, exhausted = 0
+  for seed in 0..150 {
+    day = tight_day(u64(seed))
+    best = merit_model.best_score(day)
+    search = searched(day)
+    if search.progress is :optimal {
+      expect search.best == best
+      if best_after_one_finest_sweep(day) != best { widened_to_optimal += 1 }
+    } else {
+      expect search.best >= best
+      exhausted += 1
+    }
+  }
+
+  // On many of these days, trusting a crowded sweep would give the wrong answer.
+  expect widened_to_optimal >= 10
+  expect 1 <= exhausted <= 10
+}
+
+test "the best plan is found wherever its chillers stand in the largest plant" {
+  set_time_limit(120s)
+  for seed in 100..115 {
+    day = tight_day(u64(seed))
+    search = searched(among_broken_chillers(scaled(day, 1009), u64(seed)))
+    expect search.progress is :optimal
+    expect search.best == merit_model.best_score(day).times(1009)
   }
 }
 
