@@ -7,6 +7,7 @@ import ./helpers { Helpers, Slice }
 import ./plan { Plan, Schedule, settle }
 import ./protocol { Call, Done, Ending, Message, Offer, send }
 import ./rules
+import ./score { Score }
 import ./search { Search }
 
 // The search stops this long before the deadline, so that the last message is in time too.
@@ -15,11 +16,13 @@ const wrap_up_time = 20ms
 const overload_pause = 10ms
 const steps_freed_per_turn = 4
 
-pub fn answer(edit connection: Connection, call: Call) {
-  // Every plan that's sent is workable for this call's day.
+pub fn answer(edit connection: Connection, call: Call, read_at: MonotonicTime) {
+  // Every plan that's sent is workable for this call's day, and names the chiller of each column.
   claim before send(_, message) {
     if message is :plan(offer) {
-      offer.id == call.id and rules.is_workable(call.day, offer.plan)
+      offer.id == call.id
+        and rules.is_workable(call.day, offer.plan)
+        and rules.names_columns(call.day, offer.chillers)
     }
   }
 
@@ -30,17 +33,52 @@ pub fn answer(edit connection: Connection, call: Call) {
     }
   }
 
-  // No call is reported done without a plan.
+  // The first plan never waits for a search.
+  claim before Helpers.advance(_, _, _) { send returned _ }
+
+  // `done` comes straight after a plan, and repeats its totals and the call's id.
   claim before send(_, message) {
-    if message is :done(_) {
-      any send(_, earlier) returned _ { earlier is :plan(_) }
+    if message is :done(done) {
+      last send(_, earlier) returned _
+        and earlier is :plan(offer)
+        and done.id == call.id
+        and done.shortfall == offer.plan.shortfall
+        and done.cost == offer.plan.cost
     }
+  }
+
+  // An answer ends with `done`, and has nothing after it.
+  claim if succeeds { last send(_, message) returned _ and message is :done(_) }
+  claim before send(_, message) {
+    message is not :error(_) and every send(_, earlier) returned _ { earlier is :plan(_) }
+  }
+
+  // Its reason is the true one.
+  claim before send(_, message) {
+    if message is :done(done) {
+      match done.reason {
+        :optimal => last run_slice returned some(slice)
+          and slice.search.progress is :optimal
+          and slice.search.best == Score { shortfall: done.shortfall, cost: done.cost }
+        :search_limit => last run_slice returned some(slice) and slice.search.progress is :exhausted
+        :deadline =>
+          last Clock.monotonic returned now and now - read_at >= rules.search_time(call.deadline_ms)
+        :shutdown => last listener.is_draining returned true
+      }
+    }
+  }
+
+  // No slice begins after the search's time is up, or is waited for past it.
+  claim before run_slice(_, _, _, time_left) {
+    time_left > 0s
+      and last Clock.monotonic returned now
+      and time_left == rules.search_time(call.deadline_ms) - (now - read_at)
   }
 
   claim never uses Connection.send except [send]
 
   allowed = Duration.from_ms(call.deadline_ms)
-  stop_at = Clock.monotonic() + allowed - min(wrap_up_time, allowed / 2)
+  search_time = allowed - min(wrap_up_time, allowed / 2)
 
   // This is made on the connection's own core, so it never waits in line behind other searches.
   var best = checked_plan(call.day, baseline.follow_demand(call.day))
@@ -48,7 +86,17 @@ pub fn answer(edit connection: Connection, call: Call) {
 
   var search: Search? = none
   loop {
-    time_left = stop_at - Clock.monotonic()
+    invariant every send(_, earlier) returned _ {
+      earlier is :plan(sent)
+        and (sent.plan.shortfall, sent.plan.cost) >= (best.shortfall, best.cost)
+    }
+
+    invariant if search is some(current) { current.best == best.score() }
+    invariant if search is some(current) and current.progress is not :sweeping(_) {
+      last run_slice returned some(slice) and identical(slice.search, current)
+    }
+
+    time_left = search_time - (Clock.monotonic() - read_at)
     if ending(search, time_left, listener.is_draining()) is some(reason) {
       done = Done { id: call.id, reason, shortfall: best.shortfall, cost: best.cost }
       send(edit connection, :done(done))
@@ -61,6 +109,7 @@ pub fn answer(edit connection: Connection, call: Call) {
     if slice.found is some(better) {
       plan = checked_plan(call.day, better.schedule)
       if plan.score() >= best.score() { panic("the search's schedule is no improvement") }
+      if plan.score() != better.score { panic("the search misjudged its schedule") }
       send(edit connection, offer(call, plan, better.tank_step))
       best = plan
     }
@@ -81,6 +130,10 @@ fn ending(search: Search?, time_left: Duration, is_draining: Bool) -> Ending? {
 // Begins or advances the search on a helper thread. Returns none if the time ran out, or if too
 // much work was waiting for the helpers.
 fn run_slice(day: Day, search: Search?, best: Plan, time_left: Duration) -> Slice? {
+  claim if result is some(slice) {
+    slice.search.best == (slice.found?.score else search?.best else best.score())
+  }
+
   tasks.limit_waits(time_left, () => {
     if Helpers.advance(day, search, best.score()) is :ok(some(slice)) { return slice }
     _ = tasks.sleep(overload_pause)

@@ -12,6 +12,9 @@ pub port Helpers {
   // Does one slice of the search, or begins it. Returns none if the caller's time ran out, or if
   // too much work was waiting.
   advance(day: Day, search: Search?, to_beat: Score) within forever -> Slice?
+    claim if result is :ok(some(slice)) {
+      slice.search.best == (slice.found?.score else search?.best else to_beat)
+    }
 }
 
 default Helpers = HelperThreads {}

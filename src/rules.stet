@@ -65,3 +65,17 @@ pub spec fn improves_on(new: Plan, earlier: Plan) -> Bool {
   new.shortfall <= earlier.shortfall
     and (new.shortfall < earlier.shortfall or new.cost < earlier.cost)
 }
+
+pub spec fn names_columns(day: Day, names: [Text]) -> Bool {
+  names.size == day.chillers.size
+    and every index, name in names { name == day.chillers[index].name }
+}
+
+// How long a call is searched: until 20 ms before its deadline, or halfway to one under 40 ms.
+pub spec fn search_time(deadline_ms: Int) -> Duration {
+  if deadline_ms < 40 {
+    Duration.from_ms(deadline_ms) / 2
+  } else {
+    Duration.from_ms(deadline_ms - 20)
+  }
+}

@@ -25,7 +25,7 @@ pub type Progress = sweeping(Sweep) | optimal | exhausted
 pub type Search {
   hour_ends: Frozen<List<Outlook>>,
   best_conceivable: Score,
-  best: Score,
+  pub readonly best: Score,
   pub readonly progress: Progress,
 }
 
@@ -42,6 +42,8 @@ pub fn Search.new(day: Day, to_beat: Score) -> Search {
 
 // Does one slice of work. If that finishes a sweep which beat all before it, returns what it found.
 pub fn Search.advance(edit self, day: Day) -> Found? {
+  claim @best == (result?.score else old @best)
+
   :sweeping(current) = @progress else return none
   var sweep = current, weighed = 0
   while not sweep.is_over(day) {

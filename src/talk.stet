@@ -19,10 +19,11 @@ pub fn handle_connection(edit connection: listener.Connection) {
   loop {
     connection.mark_idle()  // A shutdown doesn't wait for a connection that is between calls.
     line = connection.read_line(max_line_size)
+    read_at = Clock.monotonic()
 
     // A bad line closes the connection, since the client may be speaking some other protocol.
     call = protocol.parse_call(line) catch refusal { return send(edit connection, :error(refusal)) }
-    answer(edit connection, call)
+    answer(edit connection, call, read_at)
   }
 }
 
