@@ -75,7 +75,7 @@ pub fn answer(edit connection: Connection, call: Call, read_at: MonotonicTime) {
       and time_left == rules.search_time(call.deadline_ms) - (now - read_at)
   }
 
-  claim never uses Connection.send except [send]
+  claim never uses network.io except [send]
 
   allowed = Duration.from_ms(call.deadline_ms)
   search_time = allowed - min(wrap_up_time, allowed / 2)

@@ -34,6 +34,14 @@ pub fn parse_call(line: [u8]) -> Call {
 pub fn Message.line(self) -> Text { json.encode(self) + "\n" }
 
 pub fn send(edit connection: Connection, message: Message) {
+  // It writes just this message, and doesn't return while any of it is held back.
+  claim before Connection.send(_, bytes) {
+    bytes == message.line().bytes and not Connection.send called
+  }
+
+  claim after Connection.send(_, _) returned _ { Connection.flush called }
+  claim if succeeds { Connection.send returned _ and Connection.flush never failed }
+
   connection.send(message.line())
   connection.flush()  // Otherwise it's held back if the client's next call has already arrived.
 }

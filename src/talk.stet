@@ -1,6 +1,6 @@
 // Handles one connection: it reads each call, and sends the answer.
 import net
-import server/listener
+import server/listener { Connection }
 import ./answer { answer }
 import ./protocol { Message, Refusal, max_line_size, send }
 
@@ -15,17 +15,31 @@ pub const options: listener.Options = listener.Options {
   queues_new_callers: false,
 }
 
-pub fn handle_connection(edit connection: listener.Connection) {
+pub fn handle_connection(edit connection: Connection) {
+  // Each answer is for the call that was just read, and is timed from then.
+  claim before answer(_, call, read_at) {
+    last Connection.read_line(_, _) returned line
+      and last protocol.parse_call(line) returned parsed
+      and identical(call, parsed)
+      and last Clock.monotonic returned now
+      and read_at == now
+  }
+
+  // So the claims of `answer` cover all that a client is sent, apart from refusals.
+  claim never uses network.io except [answer, refuse, Connection.read_line]
+
   loop {
     connection.mark_idle()  // A shutdown doesn't wait for a connection that is between calls.
     line = connection.read_line(max_line_size)
     read_at = Clock.monotonic()
 
     // A bad line closes the connection, since the client may be speaking some other protocol.
-    call = protocol.parse_call(line) catch refusal { return send(edit connection, :error(refusal)) }
+    call = protocol.parse_call(line) catch refusal { return refuse(edit connection, refusal) }
     answer(edit connection, call, read_at)
   }
 }
+
+fn refuse(edit connection: Connection, refusal: Refusal) { send(edit connection, :error(refusal)) }
 
 // The listener calls this whenever a connection ends, unless handle_connection returned normally.
 pub fn send_goodbye(socket: net.Conn, reason: listener.EndReason) {
