@@ -26,6 +26,13 @@ pub type Unworkable = wrong_size | tank_overflows(hour: Int) | chiller_misused(i
 pub fn settle(day: Day, schedule: Schedule) -> Plan {
   claim if succeeds { rules.is_workable(day, result) }
 
+  // It keeps to the schedule, and only refuses one that the plant can't follow.
+  claim if succeeds {
+    every at, hour in result.hours { hour.outputs == schedule[at] }
+  }
+
+  claim if fails { not rules.is_feasible(day, schedule) }
+
   // Nobody goes without cooling while there's cold in the tank.
   claim if succeeds {
     every hour in result.hours { hour.shortfall == 0 or hour.tank_level == 0 }
@@ -33,6 +40,7 @@ pub fn settle(day: Day, schedule: Schedule) -> Plan {
 
   hours = settle_hours(day, schedule)
   for index, chiller in day.chillers {
+    prove hours.map(hour => hour.outputs[index]) == rules.column(schedule, index)
     if not can_follow(chiller, hours.map(hour => hour.outputs[index])) {
       fail Unworkable.chiller_misused(index)
     }
@@ -53,10 +61,22 @@ fn settle_hours(day: Day, schedule: Schedule) -> List<Hour> {
     every hour in result { hour.shortfall == 0 or hour.tank_level == 0 }
   }
 
+  claim if succeeds {
+    schedule.size == result.size and every at, hour in result { hour.outputs == schedule[at] }
+  }
+
+  claim if fails {
+    not (rules.has_shape(day, schedule) and rules.never_overflows(day, schedule, day.demand.size))
+  }
+
   if schedule.size != day.hours() { fail Unworkable.wrong_size }
   var hours = List<Hour>()
   for at, outputs in schedule {
+    invariant hours.size == at
+    invariant (hours.last()?.tank_level else day.tank.level) == rules.level_after(day, schedule, at)
+
     level = hours.last()?.tank_level else day.tank.level
+    prove rules.level_after(day, schedule, at + 1) == max(level + outputs.sum() - day.demand[at], 0)
     hours.push(settle_hour(day, at, level, outputs))
   }
 
@@ -68,6 +88,10 @@ fn settle_hour(day: Day, at: Int, level: Int, outputs: [Int]) -> Hour {
   require level >= 0
   claim if succeeds { rules.is_right_hour(day, at, level, result) }
   claim if succeeds { result.shortfall == 0 or result.tank_level == 0 }
+  claim if succeeds { result.outputs == outputs }
+  claim if fails {
+    outputs.size != day.chillers.size or level + outputs.sum() - day.demand[at] > day.tank.capacity
+  }
 
   if outputs.size != day.chillers.size { fail Unworkable.wrong_size }
   produced: Size = outputs.sum()

@@ -61,6 +61,34 @@ spec fn runs_for(outputs: [Int], start: Int, length: Int) -> Bool {
   every at in start..start + length { is_running(outputs, at) }
 }
 
+// Whether the plant can follow what a planner proposes. `schedule[hour][chiller]` is an output.
+pub spec fn is_feasible(day: Day, schedule: [[Int]]) -> Bool {
+  has_shape(day, schedule)
+    and never_overflows(day, schedule, day.demand.size)
+    and every index, chiller in day.chillers { is_run_properly(chiller, column(schedule, index)) }
+}
+
+pub spec fn has_shape(day: Day, schedule: [[Int]]) -> Bool {
+  schedule.size == day.demand.size
+    and every outputs in schedule { outputs.size == day.chillers.size }
+}
+
+pub spec fn column(schedule: [[Int]], index: Int) -> [Int] {
+  schedule.map(outputs => outputs.get(index) else 0)
+}
+
+pub spec fn never_overflows(day: Day, schedule: [[Int]], hours: Int) -> Bool {
+  every count in 0..=hours { level_after(day, schedule, count) <= day.tank.capacity }
+}
+
+// What the tank holds after that many hours, if all the demand that can be served is.
+pub spec fn level_after(day: Day, schedule: [[Int]], hours: Int) -> Int {
+  claim result >= 0
+
+  if not (1 <= hours <= min(schedule.size, day.demand.size)) { return day.tank.level }
+  max(level_after(day, schedule, hours - 1) + schedule[hours - 1].sum() - day.demand[hours - 1], 0)
+}
+
 pub spec fn improves_on(new: Plan, earlier: Plan) -> Bool {
   new.shortfall <= earlier.shortfall
     and (new.shortfall < earlier.shortfall or new.cost < earlier.cost)
