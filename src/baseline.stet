@@ -1,10 +1,15 @@
 // A call's first plan, which is quick enough to make for any deadline. It runs the plant as one
 // would without a planner: use what's in the tank, and then follow the demand with the most
 // efficient chillers, whatever the price.
-import ./day { Day }
+part proofs/baseline
+
+import ./day { Chiller, Day }
 import ./plan { Schedule }
+import ./rules
 
 pub fn follow_demand(day: Day) -> Schedule {
+  claim rules.is_feasible(day, result)
+
   by_efficiency = List
     .filled_by(day.chillers.size, index => index)
     .sorted_by(index => day.chillers[index].wh_per_unit)
@@ -14,9 +19,19 @@ pub fn follow_demand(day: Day) -> Schedule {
     surplus: day.demand.map(demand => -demand),
   }
 
+  prove every hours in 0..=day.hours() {
+    rules.level_after(day, draft.schedule, hours) <= day.tank.capacity
+  } by {
+    idle_plant_never_overflows(day, draft.schedule, hours)
+  }
+
   var level: Int = day.tank.level
   for hour in 0..day.hours() {
+    invariant is_sound(day, draft, hour) and level == rules.level_after(day, draft.schedule, hour)
+
     for index in by_efficiency {
+      invariant is_sound(day, draft, hour) and level == rules.level_after(day, draft.schedule, hour)
+
       if level + draft.surplus[hour] < 0 { draft.call_on(day, index, hour, level) }
     }
 
@@ -31,22 +46,39 @@ type Draft { schedule: Schedule, surplus: List<Int> }
 
 // Has a chiller make as much of the hour's missing cold as it can, if it's able to run.
 fn Draft.call_on(edit self, day: Day, index: Int, hour: Int, level: Int) {
+  proved require is_sound(day, self, hour) and level == rules.level_after(day, @schedule, hour)
+  claim is_sound(day, self, hour) and level == rules.level_after(day, @schedule, hour)
+
   chiller = day.chillers[index]
   if @schedule[hour][index] == 0 {
     was_running = hour > 0 and @schedule[hour - 1][index] > 0
     end = hour + if was_running { 1 } else { chiller.min_run_hours }
     if not day.is_available(chiller, hour, end) { return }
+    proof level_is_unchanged(day, self, hour, end, chiller.min_output, hour)
     if @would_overflow(day, level, hour, end, chiller.min_output) { return }
-    for at in hour..end { @add(at, index, chiller.min_output) }
+    @add(day, index, hour, end, chiller.min_output)
+    proof starting_is_sound(day, old self, self, index, hour, end)
   }
 
+  spec running = self
   missing = max(-(level + @surplus[hour]), 0)
-  @add(hour, index, min(missing, chiller.capacity - @schedule[hour][index]))
+  extra = min(missing, chiller.capacity - @schedule[hour][index])
+  @add(day, index, hour, hour + 1, extra)
+  proof topping_up_is_sound(day, running, self, index, hour, extra)
 }
 
-fn Draft.add(edit self, hour: Int, index: Int, output: Int) {
-  @schedule[hour][index] += output
-  @surplus[hour] += output
+// Has a chiller make `extra` more in each hour of `start..end`.
+fn Draft.add(edit self, day: Day, index: Int, start: Int, end: Int, extra: Int) {
+  require 0 <= index < day.chillers.size and 0 <= start < end <= day.hours()
+  proved require is_tallied(day, self)
+  claim is_raised(day, old self, self, index, start, end, extra)
+
+  for hour in start..end {
+    invariant is_raised(day, old self, self, index, start, hour, extra)
+
+    @schedule[hour][index] += extra
+    @surplus[hour] += extra
+  }
 }
 
 // Whether the tank would ever overflow if `extra` more were made in each hour of `start..end`.
@@ -58,8 +90,16 @@ fn Draft.would_overflow(
   end: Int,
   extra: Int,
 ) -> Bool {
+  proved require is_tallied(day, self) and 0 <= start < day.hours()
+  proved require start_level == raised_level(day, @surplus, start, end, extra, start)
+  claim result or every hours in start + 1..=day.hours() {
+    raised_level(day, @surplus, start, end, extra, hours) <= day.tank.capacity
+  }
+
   var level = start_level
   for hour in start..day.hours() {
+    invariant level == raised_level(day, @surplus, start, end, extra, hour)
+
     level = max(level + @surplus[hour] + if hour < end { extra } else { 0 }, 0)
     if level > day.tank.capacity { return true }
   }

@@ -1,0 +1,234 @@
+// Why the plant can always follow the first plan.
+part of baseline
+
+// The draft is feasible as it stands, and no run begins after this hour.
+spec fn is_sound(day: Day, draft: Draft, hour: Int) -> Bool {
+  is_tallied(day, draft)
+    and rules.never_overflows(day, draft.schedule, day.demand.size)
+    and every index, chiller in day.chillers {
+      is_settled(chiller, rules.column(draft.schedule, index), hour)
+    }
+}
+
+spec fn is_tallied(day: Day, draft: Draft) -> Bool {
+  rules.has_shape(day, draft.schedule)
+    and draft.surplus.size == day.demand.size
+    and every at, surplus in draft.surplus { surplus == draft.schedule[at].sum() - day.demand[at] }
+}
+
+spec fn is_settled(chiller: Chiller, outputs: [Int], hour: Int) -> Bool {
+  rules.is_run_properly(chiller, outputs) and every at in max(hour, 0) + 1..outputs.size {
+    if outputs[at] != 0 { outputs[at - 1] != 0 }
+  }
+}
+
+// `after` is `before` with one chiller making `extra` more in each hour of `start..end`.
+spec fn is_raised(
+  day: Day,
+  before: Draft,
+  after: Draft,
+  index: Int,
+  start: Int,
+  end: Int,
+  extra: Int,
+) -> Bool {
+  is_tallied(day, before)
+    and is_tallied(day, after)
+    and 0 <= index < day.chillers.size
+    and every at in 0..day.demand.size {
+      added = if start <= at < end { extra } else { 0 }
+      after.surplus[at] == before.surplus[at] + added
+        and after.schedule[at]
+          == before.schedule[at].with_item_at(index, before.schedule[at][index] + added)
+    }
+}
+
+// The level after `hours` hours, if `extra` more were made in each hour of `start..end`.
+spec fn raised_level(
+  day: Day,
+  surplus: [Int],
+  start: Int,
+  end: Int,
+  extra: Int,
+  hours: Int,
+) -> Int {
+  if not (1 <= hours <= surplus.size) { return day.tank.level }
+  added = if start < hours <= end { extra } else { 0 }
+  max(raised_level(day, surplus, start, end, extra, hours - 1) + surplus[hours - 1] + added, 0)
+}
+
+proof fn raised_level_is_right(
+  day: Day,
+  before: Draft,
+  after: Draft,
+  index: Int,
+  start: Int,
+  end: Int,
+  extra: Int,
+  hours: Int,
+) {
+  require is_raised(day, before, after, index, start, end, extra)
+  claim rules.level_after(day, after.schedule, hours)
+    == raised_level(day, before.surplus, start, end, extra, hours)
+  decreases hours
+
+  if hours > 0 {
+    raised_level_is_right(day, before, after, index, start, end, extra, hours - 1)
+  }
+}
+
+// Making more changes no earlier level, nor a later one if it all goes to unmet demand.
+proof fn level_is_unchanged(day: Day, draft: Draft, start: Int, end: Int, extra: Int, hours: Int) {
+  require is_tallied(day, draft) and 0 <= start < day.demand.size and extra >= 0
+  require hours <= start
+    or (end == start + 1
+      and extra <= max(-(rules.level_after(day, draft.schedule, start) + draft.surplus[start]), 0))
+  claim raised_level(day, draft.surplus, start, end, extra, hours)
+    == rules.level_after(day, draft.schedule, hours)
+  decreases hours
+
+  if hours > 0 { level_is_unchanged(day, draft, start, end, extra, hours - 1) }
+}
+
+proof fn stays_off(chiller: Chiller, outputs: [Int], hour: Int, at: Int) {
+  require is_settled(chiller, outputs, hour)
+    and 0 <= hour <= at < outputs.size
+    and outputs[hour] == 0
+  claim outputs[at] == 0
+  decreases at
+
+  if at > hour { stays_off(chiller, outputs, hour, at - 1) }
+}
+
+proof fn columns_after_raising(
+  day: Day,
+  before: Draft,
+  after: Draft,
+  index: Int,
+  start: Int,
+  end: Int,
+  extra: Int,
+) {
+  require is_raised(day, before, after, index, start, end, extra)
+  claim every other in 0..day.chillers.size {
+    if other != index {
+      rules.column(after.schedule, other) == rules.column(before.schedule, other)
+    }
+  }
+
+  claim every at in 0..day.demand.size {
+    rules.column(after.schedule, index)[at]
+      == rules.column(before.schedule, index)[at] + if start <= at < end { extra } else { 0 }
+  }
+}
+
+proof fn run_is_proper(chiller: Chiller, before: [Int], after: [Int], hour: Int, end: Int) {
+  require is_settled(chiller, before, hour) and 0 <= hour < end <= before.size and before[hour] == 0
+  require end == hour + chiller.min_run_hours or (hour > 0 and before[hour - 1] != 0)
+  require every down in chiller.down_hours { not (hour <= down < end) }
+  require after.size == before.size and every at in 0..before.size {
+    after[at] == before[at] + if hour <= at < end { chiller.min_output } else { 0 }
+  }
+
+  claim is_settled(chiller, after, hour)
+
+  prove every at in hour..before.size { before[at] == 0 } by {
+    stays_off(chiller, before, hour, at)
+  }
+}
+
+proof fn starting_is_sound(day: Day, before: Draft, after: Draft, index: Int, hour: Int, end: Int) {
+  require 0 <= index < day.chillers.size and 0 <= hour < end <= day.demand.size
+  require is_sound(day, before, hour) and before.schedule[hour][index] == 0
+  require is_raised(day, before, after, index, hour, end, day.chillers[index].min_output)
+  require end == hour + day.chillers[index].min_run_hours
+    or (hour > 0 and before.schedule[hour - 1][index] != 0)
+  require every down in day.chillers[index].down_hours { not (hour <= down < end) }
+  require every hours in hour + 1..=day.demand.size {
+    raised_level(day, before.surplus, hour, end, day.chillers[index].min_output, hours)
+      <= day.tank.capacity
+  }
+
+  claim is_sound(day, after, hour)
+  claim rules.level_after(day, after.schedule, hour)
+    == rules.level_after(day, before.schedule, hour)
+
+  chiller = day.chillers[index]
+  prove every hours in 0..=day.demand.size {
+    rules.level_after(day, after.schedule, hours)
+      == raised_level(day, before.surplus, hour, end, chiller.min_output, hours)
+  } by {
+    raised_level_is_right(day, before, after, index, hour, end, chiller.min_output, hours)
+  }
+
+  prove every hours in 0..=hour {
+    rules.level_after(day, before.schedule, hours)
+      == raised_level(day, before.surplus, hour, end, chiller.min_output, hours)
+  } by {
+    level_is_unchanged(day, before, hour, end, chiller.min_output, hours)
+  }
+
+  columns_after_raising(day, before, after, index, hour, end, chiller.min_output)
+  run_is_proper(
+    chiller,
+    rules.column(before.schedule, index),
+    rules.column(after.schedule, index),
+    hour,
+    end,
+  )
+}
+
+proof fn top_up_is_proper(chiller: Chiller, before: [Int], after: [Int], hour: Int, extra: Int) {
+  require is_settled(chiller, before, hour) and 0 <= hour < before.size and before[hour] != 0
+  require 0 <= extra <= chiller.capacity - before[hour]
+  require after.size == before.size and every at in 0..before.size {
+    after[at] == before[at] + if at == hour { extra } else { 0 }
+  }
+
+  claim is_settled(chiller, after, hour)
+}
+
+proof fn topping_up_is_sound(
+  day: Day,
+  before: Draft,
+  after: Draft,
+  index: Int,
+  hour: Int,
+  extra: Int,
+) {
+  require 0 <= index < day.chillers.size and 0 <= hour < day.demand.size
+  require is_sound(day, before, hour) and before.schedule[hour][index] != 0
+  require is_raised(day, before, after, index, hour, hour + 1, extra)
+  require extra == min(
+    max(-(rules.level_after(day, before.schedule, hour) + before.surplus[hour]), 0),
+    day.chillers[index].capacity - before.schedule[hour][index],
+  )
+  claim is_sound(day, after, hour)
+  claim rules.level_after(day, after.schedule, hour)
+    == rules.level_after(day, before.schedule, hour)
+
+  prove rules.column(before.schedule, index)[hour] <= day.chillers[index].capacity
+  prove every hours in 0..=day.demand.size {
+    rules.level_after(day, after.schedule, hours) == rules.level_after(day, before.schedule, hours)
+  } by {
+    raised_level_is_right(day, before, after, index, hour, hour + 1, extra, hours)
+    level_is_unchanged(day, before, hour, hour + 1, extra, hours)
+  }
+
+  columns_after_raising(day, before, after, index, hour, hour + 1, extra)
+  top_up_is_proper(
+    day.chillers[index],
+    rules.column(before.schedule, index),
+    rules.column(after.schedule, index),
+    hour,
+    extra,
+  )
+}
+
+proof fn idle_plant_never_overflows(day: Day, schedule: [[Int]], hours: Int) {
+  require every outputs in schedule { outputs.sum() == 0 }
+  claim rules.level_after(day, schedule, hours) <= day.tank.capacity
+  decreases hours
+
+  if hours > 0 { idle_plant_never_overflows(day, schedule, hours - 1) }
+}
