@@ -91,7 +91,10 @@ pub fn answer(edit connection: Connection, call: Call, read_at: MonotonicTime) {
         and (sent.plan.shortfall, sent.plan.cost) >= (best.shortfall, best.cost)
     }
 
-    invariant if search is some(current) { current.best == best.score() }
+    invariant if search is some(current) {
+      current.is_for(call.day) and current.best == best.score()
+    }
+
     invariant if search is some(current) and current.progress is not :sweeping(_) {
       last run_slice returned some(slice) and identical(slice.search, current)
     }
@@ -130,9 +133,7 @@ fn ending(search: Search?, time_left: Duration, is_draining: Bool) -> Ending? {
 // Begins or advances the search on a helper thread. Returns none if the time ran out, or if too
 // much work was waiting for the helpers.
 fn run_slice(day: Day, search: Search?, best: Plan, time_left: Duration) -> Slice? {
-  claim if result is some(slice) {
-    slice.search.best == (slice.found?.score else search?.best else best.score())
-  }
+  claim if result is some(slice) { slice.comes_after(day, search, best.score()) }
 
   tasks.limit_waits(time_left, () => {
     if Helpers.advance(day, search, best.score()) is :ok(some(slice)) { return slice }
@@ -150,8 +151,11 @@ fn discard(take search: Search) {
   }
 }
 
-// Only a bug in a planner can make a schedule unworkable. The panic ends just this connection.
+// Every planner has to prove that its schedule is feasible, and `settle` refuses none that is.
 fn checked_plan(day: Day, schedule: Schedule) -> Plan {
+  proved require rules.is_feasible(day, schedule)
+  claim settle never failed
+
   settle(day, schedule) catch flaw { panic("a planner's schedule is unworkable: {flaw}") }
 }
 

@@ -9,6 +9,15 @@ pub type Duties { owed: [u8; max_chillers] }
 
 pub const all_off = Duties { owed: [off; max_chillers] }
 
+// For proofs: the hours that a chiller owes, or none if it's off.
+pub spec fn Duties.owed_by(self, index: Int) -> Int? {
+  if @owed.get(index) is some(hours) and hours != off { Int(hours) } else { none }
+}
+
+pub spec fn Duties.differs_only_at(self, other: Duties, index: Int) -> Bool {
+  every at in 0..max_chillers { at == index or @owed_by(at) == other.owed_by(at) }
+}
+
 fn Duties.hours_owed(self, index: Int) -> Int {
   if @owed[index] == off { 0 } else { @owed[index] }
 }
@@ -43,6 +52,8 @@ pub fn Duties.is_as_free_as(self, other: Duties) -> Bool {
 // The most stock that leaves room in the tank for all that the chillers still owe, or none if it
 // would overflow anyway. The first `decided` chillers have already had their turn in this hour.
 pub fn Duties.most_stock(self, day: Day, hour: Int, decided: Int) -> Int? {
+  claim if result is some(stock) { stock <= day.tank.capacity }
+
   var forced = [0; max_hours], end = hour + 1
   for index, chiller in day.chillers {
     start = if index < decided { hour + 1 } else { hour }

@@ -17,12 +17,22 @@ pub type Frontier {
   pub readonly was_crowded: Bool = false,  // whether a candidate was dropped for lack of room
 }
 
+pub spec fn Frontier.holds(self, candidate: Candidate) -> Bool {
+  any band in @bands { band.has(candidate) }
+}
+
 pub fn Frontier.new(lowest: Int, full: Int, tank_step: Int, width: Int) -> Frontier {
+  claim every candidate: Candidate { not result.holds(candidate) }
+
   bands = List.filled((full - lowest) / tank_step + 1, List<Candidate>())
   Frontier { bands, full, tank_step, width }
 }
 
 pub fn Frontier.add(edit self, candidate: Candidate) {
+  claim every kept: Candidate {
+    if @holds(kept) { kept == candidate or (old self).holds(kept) }
+  }
+
   edit band = @bands[(@full - candidate.stock) / @tank_step]
   if @was_crowded and band.size == @width and band[@width - 1].estimate <= candidate.estimate {
     return
@@ -43,4 +53,8 @@ fn Candidate.makes_needless(self, other: Candidate) -> Bool {
   @estimate <= other.estimate and @duties.is_as_free_as(other.duties)
 }
 
-pub fn Frontier.candidates(self) -> List<Candidate> { @bands.flatten() }
+pub fn Frontier.candidates(self) -> List<Candidate> {
+  claim every candidate in result { @holds(candidate) }
+
+  @bands.flatten()
+}

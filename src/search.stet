@@ -2,6 +2,7 @@
 // short slices, so that calls can take turns on the cores and stop at their deadlines.
 import ./day { Day }
 import ./outlook { Outlook }
+import ./rules
 import ./score { Score }
 import ./sweep { Choices, Found, Resolution, Sweep }
 
@@ -29,7 +30,13 @@ pub type Search {
   pub readonly progress: Progress,
 }
 
+pub spec fn Search.is_for(self, day: Day) -> Bool {
+  if @progress is :sweeping(sweep) { sweep.is_for(day) } else { true }
+}
+
 pub fn Search.new(day: Day, to_beat: Score) -> Search {
+  claim result.is_for(day)
+
   hour_ends = outlook.at_hour_ends(day)
   best_conceivable = outlook.score_at_start(day, hour_ends)
   Search {
@@ -42,11 +49,18 @@ pub fn Search.new(day: Day, to_beat: Score) -> Search {
 
 // Does one slice of work. If that finishes a sweep which beat all before it, returns what it found.
 pub fn Search.advance(edit self, day: Day) -> Found? {
+  claim if (old self).is_for(day) { @is_for(day) }
+  claim if (old self).is_for(day) and result is some(found) {
+    rules.is_feasible(day, found.schedule)
+  }
+
   claim @best == (result?.score else old @best)
 
   :sweeping(current) = @progress else return none
   var sweep = current, weighed = 0
   while not sweep.is_over(day) {
+    invariant if current.is_for(day) { sweep.is_for(day) }
+
     if weighed >= choices_per_slice {
       @progress = :sweeping(sweep)
       return none

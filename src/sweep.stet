@@ -1,11 +1,14 @@
 // One pass of dynamic programming over the day, at one resolution of the tank. It goes hour by
 // hour, and within an hour one chiller at a time, so its work doesn't double with each chiller. The
 // resolution only limits which plans are tried. Their amounts are always exact.
-import ./day { Day }
+part proofs/sweep
+
+import ./day { Chiller, Day }
 import ./duties { Duties, all_off }
 import ./frontier { Candidate, Choice, Frontier }
 import ./outlook { Outlook, within_hour }
 import ./plan { Schedule }
+import ./rules
 import ./score { Score, unit_unserved }
 
 // `width` is how many unfinished plans are kept for each tank level.
@@ -24,7 +27,12 @@ pub type Sweep {
   pub readonly was_crowded: Bool = false,
 }
 
+// Every unfinished plan that it holds keeps this day's rules so far.
+pub spec fn Sweep.is_for(self, day: Day) -> Bool { are_sound(day, @choices, @candidates.value) }
+
 pub fn Sweep.new(day: Day, resolution: Resolution, to_beat: Score) -> Sweep {
+  claim result.is_for(day)
+
   start = Candidate {
     stock: day.tank.level,
     duties: all_off,
@@ -45,6 +53,7 @@ pub fn Sweep.into_choices(take self) -> Choices { @choices }
 // Chooses the next chiller's output, and returns how many choices it weighed.
 pub fn Sweep.step(edit self, day: Day, at_hour_ends: [Outlook]) -> Int {
   require not @is_over(day)
+  claim if (old self).is_for(day) { @is_for(day) }
 
   hour = @choices.size / day.chillers.size
   index = @choices.size % day.chillers.size
@@ -65,6 +74,11 @@ pub fn Sweep.step(edit self, day: Day, at_hour_ends: [Outlook]) -> Int {
   }
 
   for position, candidate in @candidates.value {
+    invariant identical(step.day, day) and step.hour == hour and step.index == index
+    invariant every next: Candidate {
+      if step.frontier.holds(next) { follows_one_of(day, hour, index, @candidates.value, next) }
+    }
+
     from = if index == 0 { begin_hour(candidate, day.demand[hour]) } else { candidate }
     step.try_resting(from, position)
     step.try_running(from, position)
@@ -74,6 +88,10 @@ pub fn Sweep.step(edit self, day: Day, at_hour_ends: [Outlook]) -> Int {
   @was_crowded = @was_crowded or step.frontier.was_crowded
   @choices.push(Frozen.of(candidates.map(candidate => candidate.choice)))
   @candidates = Frozen.of(candidates)
+  prove if (old self).is_for(day) { @is_for(day) } by {
+    step_is_sound(day, old @choices, old @candidates.value, @choices, @candidates.value)
+  }
+
   step.weighed
 }
 
@@ -82,18 +100,52 @@ pub data Found { schedule: Schedule, score: Score, tank_step: Int }
 // The best schedule that the sweep found, or none if it found none that beats `to_beat`.
 pub fn Sweep.best(self, day: Day) -> Found? {
   require @is_over(day)
+  claim if @is_for(day) and result is some(found) { rules.is_feasible(day, found.schedule) }
 
   if day.chillers.is_empty() { return none }
-  var position = try @candidates.find_min_by(candidate => candidate.estimate)
+  position = try @candidates.find_min_by(candidate => candidate.estimate)
   score = @candidates[position].estimate  // With nothing left to choose, it's exact.
-  var outputs = List.filled(@choices.size, 0)
-  for at, choices in reverse @choices {
-    outputs[at] = choices[position].output
-    position = choices[position].parent
+  prove if @is_for(day) { rules.is_feasible(day, traced(day, @choices, position)) } by {
+    finished_is_feasible(day, traced(day, @choices, position), @candidates[position].duties)
   }
 
-  schedule = outputs.chunks(day.chillers.size).map(hour => copy hour)
-  Found { schedule, score, tank_step: @resolution.tank_step }
+  Found { schedule: trace_back(day, @choices, position), score, tank_step: @resolution.tank_step }
+}
+
+// The schedule that led to the candidate at this position in a sweep's last step.
+fn trace_back(day: Day, choices: Choices, last_position: Int) -> Schedule {
+  require day.chillers.size > 0 and choices.size == day.hours() * day.chillers.size
+  claim result == traced(day, choices, last_position)
+
+  count = day.chillers.size
+  spec whole = traced(day, choices, last_position)
+  var schedule = List.filled(day.hours(), List.filled(count, 0)), position = last_position
+  for at in reverse 0..choices.size {
+    invariant rules.has_shape(day, schedule)
+    invariant every hour in 0..day.hours() {
+      every index in 0..count {
+        whole[hour][index]
+          == if is_decided(day, at, hour, index) {
+            traced(day, choices[..at], position)[hour][index]
+          } else {
+            schedule[hour][index]
+          }
+      }
+    }
+
+    proof next_step(at, count)
+    choice = choices[at][position]
+    prove traced(day, choices[..at + 1], position) == with_output(
+      traced(day, choices[..at], choice.parent),
+      at / count,
+      at % count,
+      choice.output,
+    )
+    schedule[at / count][at % count] = choice.output
+    position = choice.parent
+  }
+
+  schedule
 }
 
 // Whatever the last hour lacked becomes shortfall, and this hour's demand comes out of the stock.
@@ -117,9 +169,12 @@ type Step {
   outlook: read Outlook,
   frontier: Frontier,
   weighed: Int = 0,
-}
+} where tank_step > 0
 
 fn Step.try_resting(edit self, from: Candidate, position: Int) {
+  proved require 0 <= @index < @day.chillers.size and @hour < @day.hours()
+  claim @only_extends(old self, from, position)
+
   duties = from.duties.after_resting(@index) else return
   _ = @offer(from, position, duties, from.stock)
 }
@@ -127,6 +182,9 @@ fn Step.try_resting(edit self, from: Candidate, position: Int) {
 // Tries the least and the most that the chiller can make, the amount that the outlook favors, and
 // each amount that brings the stock to a multiple of the tank step.
 fn Step.try_running(edit self, from: Candidate, position: Int) {
+  proved require 0 <= @index < @day.chillers.size and @hour < @day.hours()
+  claim @only_extends(old self, from, position)
+
   chiller = @day.chillers[@index]
   duties = from.duties.after_running(@day, @hour, @index) else return
   most_stock = duties.most_stock(@day, @hour, @index + 1) else return
@@ -140,12 +198,16 @@ fn Step.try_running(edit self, from: Candidate, position: Int) {
 
   var stock = favorite
   while stock < high {
+    invariant low <= stock and @only_extends(old self, from, position)
+
     stock = min(stock - stock.floor_mod(@tank_step) + @tank_step, high)
     if not @offer(from, position, duties, stock) { break }
   }
 
   stock = favorite
   while stock > low {
+    invariant stock <= high and @only_extends(old self, from, position)
+
     stock = max(stock - 1 - (stock - 1).floor_mod(@tank_step), low)
     if not @offer(from, position, duties, stock) { break }
   }
@@ -153,6 +215,15 @@ fn Step.try_running(edit self, from: Candidate, position: Int) {
 
 // Returns false if making enough to reach this stock can't lead to a better plan.
 fn Step.offer(edit self, from: Candidate, position: Int, duties: Duties, stock: Int) -> Bool {
+  claim every next: Candidate {
+    if @frontier.holds(next) and not (old @frontier).holds(next) {
+      next.stock == stock
+        and next.duties == duties
+        and next.choice.parent == position
+        and next.choice.output == stock - from.stock
+    }
+  }
+
   @weighed += 1
   output = stock - from.stock
   score = from.score.plus(Score { cost: output * @unit_cost })
