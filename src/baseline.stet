@@ -19,12 +19,6 @@ pub fn follow_demand(day: Day) -> Schedule {
     surplus: day.demand.map(demand => -demand),
   }
 
-  prove every hours in 0..=day.hours() {
-    rules.level_after(day, draft.schedule, hours) <= day.tank.capacity
-  } by {
-    idle_plant_never_overflows(day, draft.schedule, hours)
-  }
-
   var level: Int = day.tank.level
   for hour in 0..day.hours() {
     invariant is_sound(day, draft, hour) and level == rules.level_after(day, draft.schedule, hour)
@@ -54,7 +48,6 @@ fn Draft.call_on(edit self, day: Day, index: Int, hour: Int, level: Int) {
     was_running = hour > 0 and @schedule[hour - 1][index] > 0
     end = hour + if was_running { 1 } else { chiller.min_run_hours }
     if not day.is_available(chiller, hour, end) { return }
-    proof level_is_unchanged(day, self, hour, end, chiller.min_output, hour)
     if @would_overflow(day, level, hour, end, chiller.min_output) { return }
     @add(day, index, hour, end, chiller.min_output)
     proof starting_is_sound(day, old self, self, index, hour, end)
@@ -74,8 +67,6 @@ fn Draft.add(edit self, day: Day, index: Int, start: Int, end: Int, extra: Int) 
   claim is_raised(day, old self, self, index, start, end, extra)
 
   for hour in start..end {
-    invariant is_raised(day, old self, self, index, start, hour, extra)
-
     @schedule[hour][index] += extra
     @surplus[hour] += extra
   }

@@ -76,7 +76,6 @@ fn settle_hours(day: Day, schedule: Schedule) -> List<Hour> {
     invariant (hours.last()?.tank_level else day.tank.level) == rules.level_after(day, schedule, at)
 
     level = hours.last()?.tank_level else day.tank.level
-    prove rules.level_after(day, schedule, at + 1) == max(level + outputs.sum() - day.demand[at], 0)
     hours.push(settle_hour(day, at, level, outputs))
   }
 

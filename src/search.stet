@@ -59,8 +59,6 @@ pub fn Search.advance(edit self, day: Day) -> Found? {
   :sweeping(current) = @progress else return none
   var sweep = current, weighed = 0
   while not sweep.is_over(day) {
-    invariant if current.is_for(day) { sweep.is_for(day) }
-
     if weighed >= choices_per_slice {
       @progress = :sweeping(sweep)
       return none

@@ -74,7 +74,6 @@ pub fn Sweep.step(edit self, day: Day, at_hour_ends: [Outlook]) -> Int {
   }
 
   for position, candidate in @candidates.value {
-    invariant identical(step.day, day) and step.hour == hour and step.index == index
     invariant every next: Candidate {
       if step.frontier.holds(next) { follows_one_of(day, hour, index, @candidates.value, next) }
     }
@@ -121,7 +120,6 @@ fn trace_back(day: Day, choices: Choices, last_position: Int) -> Schedule {
   spec whole = traced(day, choices, last_position)
   var schedule = List.filled(day.hours(), List.filled(count, 0)), position = last_position
   for at in reverse 0..choices.size {
-    invariant rules.has_shape(day, schedule)
     invariant every hour in 0..day.hours() {
       every index in 0..count {
         whole[hour][index]
@@ -135,12 +133,6 @@ fn trace_back(day: Day, choices: Choices, last_position: Int) -> Schedule {
 
     proof next_step(at, count)
     choice = choices[at][position]
-    prove traced(day, choices[..at + 1], position) == with_output(
-      traced(day, choices[..at], choice.parent),
-      at / count,
-      at % count,
-      choice.output,
-    )
     schedule[at / count][at % count] = choice.output
     position = choice.parent
   }
@@ -198,16 +190,12 @@ fn Step.try_running(edit self, from: Candidate, position: Int) {
 
   var stock = favorite
   while stock < high {
-    invariant low <= stock and @only_extends(old self, from, position)
-
     stock = min(stock - stock.floor_mod(@tank_step) + @tank_step, high)
     if not @offer(from, position, duties, stock) { break }
   }
 
   stock = favorite
   while stock > low {
-    invariant stock <= high and @only_extends(old self, from, position)
-
     stock = max(stock - 1 - (stock - 1).floor_mod(@tank_step), low)
     if not @offer(from, position, duties, stock) { break }
   }

@@ -57,49 +57,6 @@ spec fn raised_level(
   max(raised_level(day, surplus, start, end, extra, hours - 1) + surplus[hours - 1] + added, 0)
 }
 
-proof fn raised_level_is_right(
-  day: Day,
-  before: Draft,
-  after: Draft,
-  index: Int,
-  start: Int,
-  end: Int,
-  extra: Int,
-  hours: Int,
-) {
-  require is_raised(day, before, after, index, start, end, extra)
-  claim rules.level_after(day, after.schedule, hours)
-    == raised_level(day, before.surplus, start, end, extra, hours)
-  decreases hours
-
-  if hours > 0 {
-    raised_level_is_right(day, before, after, index, start, end, extra, hours - 1)
-  }
-}
-
-// Making more changes no earlier level, nor a later one if it all goes to unmet demand.
-proof fn level_is_unchanged(day: Day, draft: Draft, start: Int, end: Int, extra: Int, hours: Int) {
-  require is_tallied(day, draft) and 0 <= start < day.demand.size and extra >= 0
-  require hours <= start
-    or (end == start + 1
-      and extra <= max(-(rules.level_after(day, draft.schedule, start) + draft.surplus[start]), 0))
-  claim raised_level(day, draft.surplus, start, end, extra, hours)
-    == rules.level_after(day, draft.schedule, hours)
-  decreases hours
-
-  if hours > 0 { level_is_unchanged(day, draft, start, end, extra, hours - 1) }
-}
-
-proof fn stays_off(chiller: Chiller, outputs: [Int], hour: Int, at: Int) {
-  require is_settled(chiller, outputs, hour)
-    and 0 <= hour <= at < outputs.size
-    and outputs[hour] == 0
-  claim outputs[at] == 0
-  decreases at
-
-  if at > hour { stays_off(chiller, outputs, hour, at - 1) }
-}
-
 proof fn columns_after_raising(
   day: Day,
   before: Draft,
@@ -131,12 +88,9 @@ proof fn run_is_proper(chiller: Chiller, before: [Int], after: [Int], hour: Int,
   }
 
   claim is_settled(chiller, after, hour)
-
-  prove every at in hour..before.size { before[at] == 0 } by {
-    stays_off(chiller, before, hour, at)
-  }
 }
 
+// A whole run is written in as it starts, and only if the tank has room for it.
 proof fn starting_is_sound(day: Day, before: Draft, after: Draft, index: Int, hour: Int, end: Int) {
   require 0 <= index < day.chillers.size and 0 <= hour < end <= day.demand.size
   require is_sound(day, before, hour) and before.schedule[hour][index] == 0
@@ -157,15 +111,11 @@ proof fn starting_is_sound(day: Day, before: Draft, after: Draft, index: Int, ho
   prove every hours in 0..=day.demand.size {
     rules.level_after(day, after.schedule, hours)
       == raised_level(day, before.surplus, hour, end, chiller.min_output, hours)
-  } by {
-    raised_level_is_right(day, before, after, index, hour, end, chiller.min_output, hours)
   }
 
   prove every hours in 0..=hour {
     rules.level_after(day, before.schedule, hours)
       == raised_level(day, before.surplus, hour, end, chiller.min_output, hours)
-  } by {
-    level_is_unchanged(day, before, hour, end, chiller.min_output, hours)
   }
 
   columns_after_raising(day, before, after, index, hour, end, chiller.min_output)
@@ -188,6 +138,7 @@ proof fn top_up_is_proper(chiller: Chiller, before: [Int], after: [Int], hour: I
   claim is_settled(chiller, after, hour)
 }
 
+// All that's added goes to unmet demand, so the tank's levels don't change.
 proof fn topping_up_is_sound(
   day: Day,
   before: Draft,
@@ -207,12 +158,8 @@ proof fn topping_up_is_sound(
   claim rules.level_after(day, after.schedule, hour)
     == rules.level_after(day, before.schedule, hour)
 
-  prove rules.column(before.schedule, index)[hour] <= day.chillers[index].capacity
   prove every hours in 0..=day.demand.size {
     rules.level_after(day, after.schedule, hours) == rules.level_after(day, before.schedule, hours)
-  } by {
-    raised_level_is_right(day, before, after, index, hour, hour + 1, extra, hours)
-    level_is_unchanged(day, before, hour, hour + 1, extra, hours)
   }
 
   columns_after_raising(day, before, after, index, hour, hour + 1, extra)
@@ -223,12 +170,4 @@ proof fn topping_up_is_sound(
     hour,
     extra,
   )
-}
-
-proof fn idle_plant_never_overflows(day: Day, schedule: [[Int]], hours: Int) {
-  require every outputs in schedule { outputs.sum() == 0 }
-  claim rules.level_after(day, schedule, hours) <= day.tank.capacity
-  decreases hours
-
-  if hours > 0 { idle_plant_never_overflows(day, schedule, hours - 1) }
 }

@@ -16,6 +16,7 @@ spec fn are_sound(day: Day, choices: [Frozen<List<Choice>>], candidates: [Candid
   }
 }
 
+// The schedule that ends in the last step's choice at this position. What's undecided is 0.
 spec fn traced(day: Day, choices: [Frozen<List<Choice>>], position: Int) -> [[Int]] {
   claim rules.has_shape(day, result)
   decreases choices.size
@@ -123,6 +124,7 @@ spec fn follows(
     )
 }
 
+// Whether the chiller may make this output, if it owed `owed` hours before and `then_owed` after.
 spec fn may_make(
   chiller: Chiller,
   hours: Int,
@@ -162,6 +164,7 @@ spec fn follows_one_of(
   follows(day, hour, index, stock, parent.duties, next)
 }
 
+// Whether that chiller has had its turn in that hour, after this many steps.
 spec fn is_decided(day: Day, steps: Int, hour: Int, index: Int) -> Bool {
   count = max(day.chillers.size, 1)
   hour < steps / count or (hour == steps / count and index < steps % count)
@@ -173,37 +176,6 @@ proof fn next_step(steps: Int, count: Int) {
     (steps + 1) / count == steps / count + 1 and (steps + 1) % count == 0
   } else {
     (steps + 1) / count == steps / count and (steps + 1) % count == steps % count + 1
-  }
-}
-
-proof fn output_is_proper(
-  chiller: Chiller,
-  outputs: [Int],
-  hour: Int,
-  output: Int,
-  owed: Int?,
-  then_owed: Int?,
-) {
-  require is_proper_so_far(chiller, outputs, hour, owed) and hour < outputs.size
-  require may_make(chiller, outputs.size, hour, output, owed, then_owed)
-  claim is_proper_so_far(chiller, outputs.with_item_at(hour, output), hour + 1, then_owed)
-}
-
-proof fn earlier_level_is_unchanged(
-  day: Day,
-  schedule: [[Int]],
-  hour: Int,
-  index: Int,
-  output: Int,
-  hours: Int,
-) {
-  require hours <= hour
-  claim rules.level_after(day, with_output(schedule, hour, index, output), hours)
-    == rules.level_after(day, schedule, hours)
-  decreases hours
-
-  if hours > 0 {
-    earlier_level_is_unchanged(day, schedule, hour, index, output, hours - 1)
   }
 }
 
@@ -229,50 +201,19 @@ proof fn choice_is_sound(
   output = next.choice.output
   after = with_output(schedule, hour, index, output)
   outputs = rules.column(schedule, index)
-  prove is_proper_so_far(day.chillers[index], outputs, hour, duties.owed_by(index))
-  prove outputs[hour] == 0
   prove every hours in 0..=hour {
     rules.level_after(day, after, hours) == rules.level_after(day, schedule, hours)
-  } by {
-    earlier_level_is_unchanged(day, schedule, hour, index, output, hours)
   }
 
   prove rules.column(after, index) == outputs.with_item_at(hour, output)
   prove every other in 0..day.chillers.size {
     if other != index { rules.column(after, other) == rules.column(schedule, other) }
   }
-
-  output_is_proper(
-    day.chillers[index],
-    outputs,
-    hour,
-    output,
-    duties.owed_by(index),
-    next.duties.owed_by(index),
-  )
 }
 
 proof fn hour_begins_empty(day: Day, schedule: [[Int]], duties: Duties, hour: Int) {
   require hour < day.demand.size and is_sound(day, schedule, duties, hour, 0)
   claim schedule[hour].sum() == 0
-
-  prove every index in 0..day.chillers.size { schedule[hour][index] == 0 } by {
-    prove is_proper_so_far(
-      day.chillers[index],
-      rules.column(schedule, index),
-      hour,
-      duties.owed_by(index),
-    )
-    prove rules.column(schedule, index)[hour] == 0
-  }
-}
-
-proof fn hour_ends_sound(day: Day, schedule: [[Int]], hour: Int, next: Candidate) {
-  require hour < day.demand.size and is_sound(day, schedule, next.duties, hour, day.chillers.size)
-  require next.stock == stock_in(day, schedule, hour) and next.stock <= day.tank.capacity
-  claim stands_for(day, next, schedule, hour + 1, 0)
-
-  prove rules.level_after(day, schedule, hour + 1) == max(next.stock, 0)
 }
 
 proof fn follower_is_sound(
@@ -309,10 +250,6 @@ proof fn follower_is_sound(
   prove stands_for(day, parent, schedule, hour, index)
   if index == 0 { hour_begins_empty(day, schedule, parent.duties, hour) }
   choice_is_sound(day, schedule, hour, index, parent.duties, next)
-  next_step(choices.size, day.chillers.size)
-  if index + 1 == day.chillers.size {
-    hour_ends_sound(day, with_output(schedule, hour, index, next.choice.output), hour, next)
-  }
 }
 
 proof fn step_is_sound(
@@ -342,27 +279,10 @@ proof fn step_is_sound(
     stands_for(day, next, traced(day, after, position), after.size / count, after.size % count)
   } by {
     follower_is_sound(day, before, parents, next)
-    prove traced(day, after, position) == with_output(
-      traced(day, before, next.choice.parent),
-      before.size / count,
-      before.size % count,
-      next.choice.output,
-    )
   }
-}
-
-proof fn finished_run_is_proper(chiller: Chiller, outputs: [Int], owed: Int?) {
-  require is_proper_so_far(chiller, outputs, outputs.size, owed)
-  claim rules.is_run_properly(chiller, outputs)
 }
 
 proof fn finished_is_feasible(day: Day, schedule: [[Int]], duties: Duties) {
   require is_sound(day, schedule, duties, day.demand.size, 0)
   claim rules.is_feasible(day, schedule)
-
-  prove every index, chiller in day.chillers {
-    rules.is_run_properly(chiller, rules.column(schedule, index))
-  } by {
-    finished_run_is_proper(chiller, rules.column(schedule, index), duties.owed_by(index))
-  }
 }
