@@ -21,6 +21,14 @@ pub spec fn Frontier.holds(self, candidate: Candidate) -> Bool {
   any band in @bands { band.has(candidate) }
 }
 
+// Whether its band has a candidate that's no worse, and is as free.
+spec fn Frontier.covers(self, candidate: Candidate) -> Bool {
+  if @tank_step <= 0 { return false }
+  @bands.get((@full - candidate.stock) / @tank_step) is some(band) and any kept in band {
+    kept.estimate <= candidate.estimate and kept.duties.is_as_free_as(candidate.duties)
+  }
+}
+
 pub fn Frontier.new(lowest: Int, full: Int, tank_step: Int, width: Int) -> Frontier {
   claim every candidate: Candidate { not result.holds(candidate) }
 
@@ -31,6 +39,14 @@ pub fn Frontier.new(lowest: Int, full: Int, tank_step: Int, width: Int) -> Front
 pub fn Frontier.add(edit self, candidate: Candidate) {
   claim every kept: Candidate {
     if @holds(kept) { kept == candidate or (old self).holds(kept) }
+  }
+
+  // Unless it says that it was crowded, which it never forgets, it loses no promising candidate.
+  claim if old @was_crowded { @was_crowded }
+  claim if @tank_step > 0 and not @was_crowded {
+    @covers(candidate) and every earlier: Candidate {
+      if (old self).covers(earlier) { @covers(earlier) }
+    }
   }
 
   edit band = @bands[(@full - candidate.stock) / @tank_step]

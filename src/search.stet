@@ -82,19 +82,68 @@ pub fn Search.into_choices(take self) -> Choices {
 }
 
 fn Search.after_sweep(self, day: Day, sweep: Sweep) -> Progress {
+  // A coarse or crowded sweep never makes a plan optimal, unless that plan meets the lower bound.
+  claim if result is :optimal and @best != @best_conceivable {
+    not sweep.was_crowded and divides_amounts(day, sweep.resolution.tank_step)
+  }
+
   missed_nothing = sweep.resolution.tank_step == finest_step(day) and not sweep.was_crowded
   if missed_nothing or @best == @best_conceivable { return :optimal }
   resolution = refined(day, sweep.resolution, sweep.was_crowded) else return :exhausted
   :sweeping(Sweep(day, resolution, @best))
 }
 
+spec fn divides_amounts(day: Day, step: Int) -> Bool {
+  divides(step, day.tank.capacity)
+    and divides(step, day.tank.level)
+    and (every demand in day.demand { divides(step, demand) })
+    and every chiller in day.chillers {
+      divides(step, chiller.capacity) and divides(step, chiller.min_output)
+    }
+}
+
+spec fn divides(step: Int, amount: Int) -> Bool { amount == 0 or (step > 0 and amount % step == 0) }
+
+proof fn divides_multiples(step: Int, multiple: Int, amount: Int) {
+  require amount >= 0 and divides(step, multiple) and divides(multiple, amount)
+  claim divides(step, amount)
+
+  if amount != 0 {
+    division_is_unique(amount, step, amount / multiple * (multiple / step), 0)
+  }
+}
+
+// The greatest number that divides all of the amounts.
+fn common_divisor(amounts: [Int]) -> Int {
+  require amounts.all(amount => amount >= 0)
+  claim every amount in amounts { divides(result, amount) }
+
+  var divisor = 0
+  for at, amount in amounts {
+    invariant divisor >= 0
+    invariant every earlier in amounts[..at] { divides(divisor, earlier) }
+
+    next = divisor.gcd(amount)
+    prove every earlier in amounts[..at] { divides(next, earlier) } by {
+      divides_multiples(next, divisor, earlier)
+    }
+
+    divisor = next
+  }
+
+  divisor
+}
+
 // The greatest number that divides all of the day's amounts. Once it's settled which chillers run,
 // the rest is a flow problem, so some best plan has only multiples of this.
 fn finest_step(day: Day) -> Int {
-  var step = Int(day.tank.capacity).gcd(day.tank.level)
-  for demand in day.demand { step = step.gcd(demand) }
-  for chiller in day.chillers { step = step.gcd(chiller.capacity).gcd(chiller.min_output) }
-  max(step, 1)  // It's 0 if they all are.
+  claim divides_amounts(day, result)
+
+  var amounts: List<Int> = [day.tank.capacity, day.tank.level]
+  amounts.append(day.demand.map(demand => Int(demand)))
+  amounts.append(day.chillers.map(chiller => Int(chiller.capacity)))
+  amounts.append(day.chillers.map(chiller => Int(chiller.min_output)))
+  max(common_divisor(amounts), 1)  // It's 0 if they all are.
 }
 
 // How many bands a sweep needs, from a whole hour's demand unmet up to a full tank.

@@ -54,6 +54,7 @@ pub fn Sweep.into_choices(take self) -> Choices { @choices }
 pub fn Sweep.step(edit self, day: Day, at_hour_ends: [Outlook]) -> Int {
   require not @is_over(day)
   claim if (old self).is_for(day) { @is_for(day) }
+  claim if old @was_crowded { @was_crowded }
 
   hour = @choices.size / day.chillers.size
   index = @choices.size % day.chillers.size
