@@ -80,6 +80,7 @@ def audit_plan(day, plan):
         assert 0 <= level == hour["tank_level"] <= day["tank"]["capacity"]
         assert sum(hour["outputs"]) == hour["produced"] == hour["served"] + hour["tank_change"]
         assert 0 <= hour["served"] <= demand == hour["served"] + hour["shortfall"]
+        assert hour["shortfall"] == 0 or level == 0
         assert hour["cost"] == sum(price * output * chiller["wh_per_unit"]
                                    for output, chiller in zip(hour["outputs"], day["chillers"]))
     for total in ("cost", "shortfall"):
@@ -113,6 +114,8 @@ class Exchange:
         """Checks the whole stream, and returns its plans and the reason that it ended."""
         *messages, done = map(json.loads, self.received.splitlines())
         assert all(message["id"] == self.call["id"] for message in messages + [done])
+        names = [chiller["name"] for chiller in self.call["day"]["chillers"]]
+        assert all(message["chillers"] == names for message in messages)
         plans = [message["plan"] for message in messages if message["type"] == "plan"]
         for plan in plans:
             audit_plan(self.call["day"], plan)
