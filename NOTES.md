@@ -15,6 +15,8 @@
 - **Should a burst of callers wait in line?** The listener's default paces new callers after heavy
   work, which made first plans up to 2.9 s late in a burst of 140. Here `queues_new_callers` is off,
   so that deadlines hold. The listener's timeouts, size limits and slots are all kept.
+- **Should a full server still give a first plan?** Rule 6 promises one whatever else is being
+  planned. Here it holds for the connections that fit in memory, and one more is refused as `busy`.
 
 ## Rules that must always hold
 1. Every unit is accounted for: in each hour, what's made, less what the tank gains, is what's
@@ -33,6 +35,9 @@
   later hour's customers.
 - A breakdown is known in advance, so a chiller isn't started if one would cut its run short.
 - The search stops 20 ms before the deadline, or halfway to one that's under 40 ms.
+- The first plan is always made, so a deadline shorter than the millisecond or so that it takes is
+  missed by that much.
 - A client may close its sending side and still be answered. So one that has gone is noticed only
   when a plan is next sent to it, and until then its search goes on.
-- A connection that's silent for 60 s between calls is closed.
+- A connection that's silent for 60 s, between calls or partway through sending one, is closed with no
+  message. Waiting for an answer doesn't count.

@@ -68,7 +68,7 @@ pub fn answer(edit connection: Connection, call: Call, read_at: MonotonicTime) {
     }
   }
 
-  // No slice begins after the search's time is up, or is waited for past it.
+  // No slice begins after the search's time is up, and each is given just the time that's left.
   claim before run_slice(_, _, _, time_left) {
     time_left > 0s
       and last Clock.monotonic returned now
