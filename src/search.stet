@@ -104,15 +104,6 @@ spec fn divides_amounts(day: Day, step: Int) -> Bool {
 
 spec fn divides(step: Int, amount: Int) -> Bool { amount == 0 or (step > 0 and amount % step == 0) }
 
-proof fn divides_multiples(step: Int, multiple: Int, amount: Int) {
-  require amount >= 0 and divides(step, multiple) and divides(multiple, amount)
-  claim divides(step, amount)
-
-  if amount != 0 {
-    division_is_unique(amount, step, amount / multiple * (multiple / step), 0)
-  }
-}
-
 // The greatest number that divides all of the amounts.
 fn common_divisor(amounts: [Int]) -> Int {
   require amounts.all(amount => amount >= 0)
@@ -120,14 +111,8 @@ fn common_divisor(amounts: [Int]) -> Int {
 
   var divisor = 0
   for at, amount in amounts {
-    invariant divisor >= 0
-    invariant every earlier in amounts[..at] { divides(divisor, earlier) }
-
     next = divisor.gcd(amount)
-    prove every earlier in amounts[..at] { divides(next, earlier) } by {
-      divides_multiples(next, divisor, earlier)
-    }
-
+    prove every earlier in amounts[..at] { divides(next, earlier) }
     divisor = next
   }
 

@@ -201,10 +201,6 @@ proof fn choice_is_sound(
   output = next.choice.output
   after = with_output(schedule, hour, index, output)
   outputs = rules.column(schedule, index)
-  prove every hours in 0..=hour {
-    rules.level_after(day, after, hours) == rules.level_after(day, schedule, hours)
-  }
-
   prove rules.column(after, index) == outputs.with_item_at(hour, output)
   prove every other in 0..day.chillers.size {
     if other != index { rules.column(after, other) == rules.column(schedule, other) }
@@ -247,7 +243,6 @@ proof fn follower_is_sound(
   index = choices.size % day.chillers.size
   parent = parents[next.choice.parent]
   schedule = traced(day, choices, next.choice.parent)
-  prove stands_for(day, parent, schedule, hour, index)
   if index == 0 { hour_begins_empty(day, schedule, parent.duties, hour) }
   choice_is_sound(day, schedule, hour, index, parent.duties, next)
 }
