@@ -4,6 +4,7 @@ import server/listener { Connection }
 import ./baseline
 import ./day { Day }
 import ./helpers { Helpers, Slice }
+import ./leftovers { Leftovers }
 import ./plan { Plan, Schedule, settle }
 import ./protocol { Call, Done, Ending, Message, Offer, send }
 import ./rules
@@ -14,7 +15,6 @@ import ./search { Search }
 const wrap_up_time = 20ms
 
 const overload_pause = 10ms
-const steps_freed_per_turn = 4
 
 pub fn answer(edit connection: Connection, call: Call, read_at: MonotonicTime) {
   // Every plan that's sent is workable for this call's day, and names the chiller of each column.
@@ -103,7 +103,7 @@ pub fn answer(edit connection: Connection, call: Call, read_at: MonotonicTime) {
     if ending(search, time_left, listener.is_draining()) is some(reason) {
       done = Done { id: call.id, reason, shortfall: best.shortfall, cost: best.cost }
       send(edit connection, :done(done))
-      if take search is some(unfinished) { discard(unfinished) }
+      if take search is some(unfinished) { Leftovers.add(unfinished.into_choices()) }
       return
     }
 
@@ -140,15 +140,6 @@ fn run_slice(day: Day, search: Search?, best: Plan, time_left: Duration) -> Slic
     _ = tasks.sleep(overload_pause)
     none
   })
-}
-
-// A large search takes over a millisecond to free, and many calls may share a deadline. So it's
-// freed a little at a time, while the others send their last messages.
-fn discard(take search: Search) {
-  var choices = search.into_choices()
-  while choices.size > steps_freed_per_turn and tasks.sleep(0s) is :woke {
-    choices.truncate(choices.size - steps_freed_per_turn)
-  }
 }
 
 // Every planner has to prove that its schedule is feasible, and `settle` refuses none that is.

@@ -7,6 +7,7 @@ import cli
 import net
 import tasks
 import server/listener
+import ./leftovers
 import ./talk
 
 data Options is cli.Cli {
@@ -23,6 +24,7 @@ fn main() {
     port => Console.line("listening on {address.line_with_port(port)}"),
     connection => talk.handle_connection(edit connection),
     talk.send_goodbye,
+    background: leftovers.free_gradually,
   )
   if not has_listened { tasks.quit(1) }
 }

@@ -6,6 +6,8 @@ import server/scenarios { checkpoint, send_sigterm, wait, write_bytes, write_byt
 import ./day { Day }
 import ./helpers { Helpers, next_slice }
 import ./search { Search }
+import ./frontier { Choice }
+import ./leftovers { Leftovers, Pile }
 import ./protocol { Done, Ending, Message, Offer }
 import ./score { Score }
 
@@ -243,5 +245,16 @@ test "a shutdown ends a call with its best plan so far"
     expect messages.size >= 3
     expect messages.last() == done_for(messages[messages.size - 2], :shutdown)
     expect since.exit_codes() == [0]
+  })
+}
+
+test "an unfinished search is left to be freed in the background"
+    with scenarios, Helpers = SlowHelpers { slice_time: 100ms }, Leftovers = Pile {} {
+  with_server(() => {
+    _ = exchange("a", call_line("hot", odd_day, 250))
+    expect Leftovers.add.calls.size == 1
+    Leftovers.add(List.filled(100, Frozen.of(List<Choice>())))
+    wait(2s)
+    expect Leftovers.choices.is_empty()
   })
 }
