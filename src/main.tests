@@ -248,6 +248,21 @@ test "a shutdown ends a call with its best plan so far"
   })
 }
 
+test "a shutdown ends a call whose slice would outlast it"
+    with scenarios, Helpers = SlowHelpers { slice_time: 4s } {
+  with_server(() => {
+    (messages, _) = tasks.all(
+      () => exchange("a", call_line("hot", small_day, 60_000)),
+      () => {
+        wait(250ms)
+        send_sigterm()
+      },
+    )
+
+    expect messages[1..] == [done_for(messages[0], :shutdown)]
+  })
+}
+
 test "an unfinished search is left to be freed in the background"
     with scenarios, Helpers = SlowHelpers { slice_time: 100ms }, Leftovers = Pile {} {
   with_server(() => {
