@@ -263,6 +263,34 @@ test "a shutdown ends a call whose slice would outlast it"
   })
 }
 
+test "a shutdown ends every call within 0.1 s, whenever it comes and whatever the helpers are doing"
+    with scenarios,
+      Helpers = SlowHelpers {
+        slice_time: each(70ms, 1s, 3s, 5s, 1h),
+        is_overloaded: each(false, true),
+      } {
+  stop_after = each(20ms, 210ms, 390ms)
+  deadlines = [1000, 4000, 600_000]
+  with_server(() => {
+    since = checkpoint()
+    (ends, _) = tasks.all(
+      () => tasks.map_index(deadlines.size, i => timed_call("client-{i}", odd_day, deadlines[i])),
+      () => {
+        wait(stop_after)
+        send_sigterm()
+      },
+    )
+
+    for (messages, took) in ends {
+      expect messages.size >= 2
+      expect messages.last() == done_for(messages[messages.size - 2], :shutdown)
+      expect took <= stop_after + 102ms
+    }
+
+    expect since.exit_codes() == [0]
+  })
+}
+
 test "an unfinished search is left to be freed in the background"
     with scenarios, Helpers = SlowHelpers { slice_time: 100ms }, Leftovers = Pile {} {
   with_server(() => {

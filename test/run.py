@@ -194,6 +194,29 @@ def a_shutdown_ends_a_call_with_its_best_plan(server):
     assert server.wait(10) == 0
 
 
+def a_shutdown_interrupts_long_slices(server):
+    """The server has one core. So many of this day's plans tie that a slice of its finer sweeps
+    takes most of a second, and the other calls' slices wait in line behind it."""
+    call = {"id": "ties", "deadline_ms": 600_000, "day": {
+        "demand": [304, 467, 444, 433, 359, 269, 406, 354, 286, 429, 264, 736],
+        "prices": [23] * 7 + [38] * 5,
+        "tank": {"capacity": 250, "level": 0},
+        "chillers": [{"name": name, "capacity": 1000, "min_output": 1, "wh_per_unit": wh_per_unit,
+                      "min_run_hours": run, "down_hours": [10]}
+                     for name, wh_per_unit, run in zip("ABCD", [600, 600, 600, 603], [6, 9, 3, 3])],
+    }}
+    exchanges = [Exchange(call) for _ in range(12)]
+    time.sleep(15)
+    stopped_at = time.monotonic()
+    server.terminate()
+    for exchange in exchanges:
+        exchange.finish()
+    took = time.monotonic() - stopped_at
+    assert all(exchange.audit()[1] == "shutdown" for exchange in exchanges)
+    assert took < 0.1 + SLACK_SECONDS, took
+    assert server.wait(10) == 0
+
+
 def a_full_server_refuses_only_the_newcomer():
     """The server has memory for four connections."""
     admitted = [Exchange(make_call(seed, 1500)) for seed in range(4)]
@@ -226,6 +249,8 @@ def main():
         a_crowd_of_calls_all_meet_their_deadlines()
         rude_clients_hold_up_nobody()
         a_shutdown_ends_a_call_with_its_best_plan(server)
+    with running_server(STET_CORES="1") as server:
+        a_shutdown_interrupts_long_slices(server)
     with running_server(STET_MEMORY="640M"):
         a_full_server_refuses_only_the_newcomer()
 
