@@ -15,6 +15,7 @@ import ./search { Search }
 const wrap_up_time = 20ms
 
 const overload_pause = 10ms
+const shutdown_check_interval = 100ms
 
 pub fn answer(edit connection: Connection, call: Call, read_at: MonotonicTime) {
   // Every plan that's sent is workable for this call's day, and names the chiller of each column.
@@ -130,16 +131,24 @@ fn ending(search: Search?, time_left: Duration, is_draining: Bool) -> Ending? {
   }
 }
 
-// Begins or advances the search on a helper thread. Returns none if the time ran out, or if too
-// much work was waiting for the helpers.
+// Begins or advances the search on a helper thread. Returns none if the time ran out, if the
+// server began to shut down, or if too much work was waiting for the helpers.
 fn run_slice(day: Day, search: Search?, best: Plan, time_left: Duration) -> Slice? {
   claim if result is some(slice) { slice.comes_after(day, search, best.score()) }
 
+  // A slice and its wait in line may take longer than a shutdown allows.
   tasks.limit_waits(time_left, () => {
-    if Helpers.advance(day, search, best.score()) is :ok(some(slice)) { return slice }
-    _ = tasks.sleep(overload_pause)
+    answered =
+      tasks.cancel_when(() => Helpers.advance(day, search, best.score()), wait_for_shutdown)
+    if answered is :ok(some(slice)) { return slice }
+    if not listener.is_draining() { _ = tasks.sleep(overload_pause) }
     none
   })
+}
+
+// The listener has nothing that wakes a task at a shutdown, so this keeps asking.
+fn wait_for_shutdown() {
+  while not listener.is_draining() and tasks.sleep(shutdown_check_interval) is :woke {}
 }
 
 // Every planner has to prove that its schedule is feasible, and `settle` refuses none that is.
