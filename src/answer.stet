@@ -76,6 +76,7 @@ pub fn answer(edit connection: Connection, call: Call, read_at: MonotonicTime) {
       and time_left == rules.search_time(call.deadline_ms) - (now - read_at)
   }
 
+  claim never uses Helpers except [run_slice]
   claim never uses network.io except [send]
 
   allowed = Duration.from_ms(call.deadline_ms)
