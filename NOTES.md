@@ -17,6 +17,20 @@
   so that deadlines hold. The listener's timeouts, size limits and slots are all kept.
 - **Should a full server still give a first plan?** Rule 6 promises one whatever else is being
   planned. Here it holds for the connections that fit in memory, and one more is refused as `busy`.
+  A connection that's idle between calls counts, for up to 60 s. So does one whose client has gone,
+  until a plan can't be sent to it or its search ends. With room for four, four abandoned calls kept
+  everyone out for 52 s. Evicting idle connections, and ending a call when its client closes its
+  sending side, would free those places, but would cut off clients that rely on them.
+- **Should a search that still has time go past its limit?** Here it stops at about 1,000 tank
+  levels, or fewer if it's crowded, often within 0.1 s. Of 3,000 days with up to 4 chillers and odd
+  amounts, 596 ended in `search_limit` short of the best plan: 28 left up to 105 more units unserved,
+  and the rest cost up to 4.7% more. The levels span the whole tank, so one that's too large to fill
+  can even give a dearer plan than a smaller one. Going finer would take more memory for each call.
+- **Should a short call be searched ahead of long ones?** Here calls share the cores a slice at a
+  time, and a slice can take a second. Among 40 long calls, the example's 5 ms search took up to its
+  whole 2 s, and didn't always finish. Its first plan and its deadline aren't affected.
+- **Should a call with no newline after it be answered?** Here, if the client then closes its sending
+  side, the connection is closed with no message. It could be answered, or refused as `bad_call`.
 
 ## Rules that must always hold
 1. Every unit is accounted for: in each hour, what's made, less what the tank gains, is what's

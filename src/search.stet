@@ -1,5 +1,5 @@
 // Sweeps a day again and again, first with coarse tank levels and then with finer ones. It works in
-// short slices, so that calls can take turns on the cores and stop at their deadlines.
+// slices, so that calls can take turns on the cores and stop at their deadlines.
 import ./day { Day }
 import ./outlook { Outlook }
 import ./rules
@@ -17,7 +17,9 @@ const max_candidates = 1 << 15
 // This bounds a sweep's memory, most of which is the choices that it remembers, at 8 bytes each.
 const max_choices = 8 << 20
 
-const choices_per_slice = 50_000  // a few milliseconds
+// This is a few milliseconds' work. But a slice only ends between steps, and one step of a fine
+// sweep can take a second if many plans tie.
+const choices_per_slice = 50_000
 
 // `optimal` means that no better plan exists, and `exhausted` that the limits above allow no finer
 // sweep.
