@@ -44,6 +44,7 @@ pub fn answer(edit connection: Connection, call: Call, read_at: MonotonicTime) {
         and earlier is :plan(offer)
         and done.id == call.id
         and done.shortfall == offer.plan.shortfall
+        and done.reserve_missing == offer.plan.reserve_missing
         and done.cost == offer.plan.cost
     }
   }
@@ -60,7 +61,11 @@ pub fn answer(edit connection: Connection, call: Call, read_at: MonotonicTime) {
       match done.reason {
         :optimal => last run_slice returned some(slice)
           and slice.search.progress is :optimal
-          and slice.search.best == Score { shortfall: done.shortfall, cost: done.cost }
+          and slice.search.best == Score {
+            shortfall: done.shortfall,
+            reserve_missing: done.reserve_missing,
+            cost: done.cost,
+          }
         :search_limit => last run_slice returned some(slice) and slice.search.progress is :exhausted
         :deadline =>
           last Clock.monotonic returned now and now - read_at >= rules.search_time(call.deadline_ms)
@@ -89,8 +94,7 @@ pub fn answer(edit connection: Connection, call: Call, read_at: MonotonicTime) {
   var search: Search? = none
   loop {
     invariant every send(_, earlier) returned _ {
-      earlier is :plan(sent)
-        and (sent.plan.shortfall, sent.plan.cost) >= (best.shortfall, best.cost)
+      earlier is :plan(sent) and sent.plan.score() >= best.score()
     }
 
     invariant if search is some(current) {
@@ -103,8 +107,8 @@ pub fn answer(edit connection: Connection, call: Call, read_at: MonotonicTime) {
 
     time_left = search_time - (Clock.monotonic() - read_at)
     if ending(search, time_left, listener.is_draining()) is some(reason) {
-      done = Done { id: call.id, reason, shortfall: best.shortfall, cost: best.cost }
-      send(edit connection, :done(done))
+      Score { shortfall, reserve_missing, cost } = best.score()
+      send(edit connection, :done(Done { id: call.id, reason, shortfall, reserve_missing, cost }))
       if take search is some(unfinished) { Leftovers.add(unfinished.into_choices()) }
       return
     }

@@ -23,16 +23,18 @@ test "a chiller isn't started if its minimum run would overflow the tank" {
 }
 
 test "every day gets a workable first plan" {
+  is_ongoing = each(false, true)
   for seed in 0..5000 {
-    day = tiny_day(u64(seed))
+    day = tiny_day(u64(seed), is_ongoing)
     expect settle(day, follow_demand(day)).hours.size == day.hours()
   }
 }
 
 test "a large, awkward day gets a workable first plan" {
   set_time_limit(120s)
+  is_ongoing = each(false, true)
   for seed in 0..500 {
-    day = awkward_day(u64(seed))
+    day = awkward_day(u64(seed), is_ongoing)
     expect settle(day, follow_demand(day)).hours.size == day.hours()
   }
 }

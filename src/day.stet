@@ -28,8 +28,10 @@ pub data Chiller {
   where min_output <= capacity, "min_output can't be more than capacity",
     down_hours.size <= max_hours, "has too many down_hours"
 
-pub data Tank { capacity: Units, level: Units }
-  where level <= capacity, "level can't be more than capacity"
+// `level` is what it holds as the day begins, and `reserve` is what's wanted in it at the end.
+pub data Tank { capacity: Units, level: Units, reserve: Units = 0 }
+  where level <= capacity, "level can't be more than capacity",
+    reserve <= capacity, "reserve can't be more than capacity"
 
 pub data Day is Json {
   demand: List<Units>,

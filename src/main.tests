@@ -8,6 +8,7 @@ import ./helpers { Helpers, next_slice }
 import ./search { Search }
 import ./frontier { Choice }
 import ./leftovers { Leftovers, Pile }
+import ./plan { Plan }
 import ./protocol { Done, Ending, Message, Offer }
 import ./score { Score }
 
@@ -53,7 +54,7 @@ test "later plans store cold while it's cheap" with scenarios {
     expect last.tank_step is not none
     expect last.plan.hours[1].tank_level == 6
     expect messages.last()
-      == :done(Done { id: "hot", reason: :optimal, shortfall: 0, cost: 14_000 })
+      == :done(Done { id: "hot", reason: :optimal, shortfall: 0, reserve_missing: 0, cost: 14_000 })
   })
 }
 
@@ -67,17 +68,62 @@ test "a plan that serves more is sent even though it costs more" with scenarios 
   })
 }
 
+// A day for one chiller of 4 to 10 units, with a minimum run of 3 hours. `tank` is the tank's
+// fields, and `chiller` is any more that the chiller has.
+fn day_of(demand: [Int], tank: Str, chiller: Str = "", prices: [Int] = [10, 10, 10]) -> Text {
+  "\{\"demand\":{demand},\"prices\":{prices[..demand.size]},\"tank\":\{{tank}},\"chillers\":"
+    + `[{"name":"A","capacity":10,"min_output":4,"wh_per_unit":100,"min_run_hours":3`
+    + "{chiller}}]}"
+}
+
+// The day's last plan, which has to be called optimal.
+fn best_plan(day: Str) -> Plan {
+  messages = exchange("a", call_line("best", day))
+  expect messages.last() == done_for(messages[messages.size - 2], :optimal)
+  offers(messages)[messages.size - 2].plan
+}
+
+fn Plan.produced(self) -> List<Int> { @hours.map(hour => hour.produced) }
+fn Plan.levels(self) -> List<Int> { @hours.map(hour => hour.tank_level) }
+
+test "a reserve is made in the cheapest hours, even though it costs more" with scenarios {
+  with_server(() => {
+    prices = [10, 30, 20]
+    kept = best_plan(day_of([4, 4, 4], `"capacity":10,"level":0,"reserve":7`, prices: prices))
+    expect kept.produced() == [10, 4, 5] and kept.levels() == [6, 6, 7]
+    expect kept.score() == Score { cost: 32_000 }
+
+    spent = best_plan(day_of([4, 4, 4], `"capacity":10,"level":0`, prices: prices))
+    expect spent.produced() == [4, 4, 4] and spent.score() == Score { cost: 24_000 }
+  })
+}
+
+test "customers come before the reserve" with scenarios {
+  with_server(() => {
+    tank = `"capacity":10,"level":5,"reserve":5`
+    low = best_plan(day_of([10, 10, 12], tank))
+    expect low.produced() == [10, 10, 10] and low.levels() == [5, 5, 3]
+    expect low.score() == Score { reserve_missing: 2, cost: 30_000 }
+
+    empty = best_plan(day_of([10, 10, 18], tank))
+    expect empty.produced() == [10, 10, 10]
+    expect empty.score() == Score { shortfall: 3, reserve_missing: 5, cost: 30_000 }
+  })
+}
+
 test "a call with no time at all still gets a plan" with scenarios {
   with_server(() => {
     day = small_day.replace("[0,0,4,4]", "[7,1]").replace("[10,10,40,40]", "[10,40]")
     reply = write_bytes("a", call_line("now", day, deadline_ms: 0), 1s)
     expect reply.bytes().utf8_lossy().lines() == [
-      `{"type":"plan","id":"now","chillers":["A"],"plan":{"shortfall":2,"cost":13000,"hours":[`
+      `{"type":"plan","id":"now","chillers":["A"],"plan":`
+        + `{"shortfall":2,"reserve_missing":0,"cost":13000,"hours":[`
         + `{"outputs":[5],"produced":5,"tank_change":0,"tank_level":0,`
         + `"served":5,"shortfall":2,"cost":5000},`
         + `{"outputs":[2],"produced":2,"tank_change":1,"tank_level":1,`
         + `"served":1,"shortfall":0,"cost":8000}]}}`,
-      `{"type":"done","id":"now","reason":"deadline","shortfall":2,"cost":13000}`,
+      `{"type":"done","id":"now","reason":"deadline",`
+        + `"shortfall":2,"reserve_missing":0,"cost":13000}`,
     ]
   })
 }
@@ -91,9 +137,9 @@ test "calls made at the same time each get their own day's plans" with scenarios
   with_server(() => {
     streams = simulate(only: [], () => tasks.map_index(3, i => exchange("client-{i}", calls[i])))
     expect streams.filter_map(messages => messages.last()) == [
-      :done(Done { id: "usual", reason: :optimal, shortfall: 0, cost: 14_000 }),
-      :done(Done { id: "mild", reason: :optimal, shortfall: 0, cost: 5000 }),
-      :done(Done { id: "broken", reason: :optimal, shortfall: 2, cost: 6000 }),
+      :done(Done { id: "usual", reason: :optimal, shortfall: 0, reserve_missing: 0, cost: 14_000 }),
+      :done(Done { id: "mild", reason: :optimal, shortfall: 0, reserve_missing: 0, cost: 5000 }),
+      :done(Done { id: "broken", reason: :optimal, shortfall: 2, reserve_missing: 0, cost: 6000 }),
     ]
   })
 }
@@ -184,7 +230,13 @@ fn timed_call(connection: Str, day: Str, deadline_ms: Int) -> (List<Message>, Du
 // The network's delay varies a little each way.
 fn is_about(took: Duration, expected: Duration) -> Bool { expected - 2ms <= took <= expected + 2ms }
 
-const out_of_time = Message.done(Done { id: "hot", reason: :deadline, shortfall: 0, cost: 32_000 })
+const out_of_time = Message.done(Done {
+  id: "hot",
+  reason: :deadline,
+  shortfall: 0,
+  reserve_missing: 0,
+  cost: 32_000,
+})
 
 test "a call ends 20 ms before its deadline, or halfway to a short one, even during a slice"
     with scenarios, Helpers = SlowHelpers { slice_time: 1h } {
@@ -213,7 +265,8 @@ const odd_day =
 
 fn done_for(last_plan: Message, reason: Ending) -> Message {
   :plan(offer) = last_plan else panic("that isn't a plan")
-  :done(Done { id: offer.id, reason, shortfall: offer.plan.shortfall, cost: offer.plan.cost })
+  Score { shortfall, reserve_missing, cost } = offer.plan.score()
+  :done(Done { id: offer.id, reason, shortfall, reserve_missing, cost })
 }
 
 test "calls that overlap each end at their own time, with their last plan and the true reason"

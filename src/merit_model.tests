@@ -39,9 +39,15 @@ pub fn best_score(day: Day) -> Score {
   }
 
   best.retain((lengths, _) => every index, length in lengths { may_stop(day, index, length) })
-  finished = best.values().flatten().filter_map(score => score)
-  (shortfall, cost) = finished.min() else panic("leaving every chiller off always works")
-  Score { shortfall, cost }
+  var finished = List<Score>()
+  for _, levels in best {
+    for level, so_far in levels {
+      (shortfall, cost) = so_far else continue
+      finished.push(Score { shortfall, reserve_missing: max(day.tank.reserve - level, 0), cost })
+    }
+  }
+
+  finished.min() else panic("leaving every chiller off always works")
 }
 
 fn may_stop(day: Day, index: Int, run_length: Int) -> Bool {
@@ -86,8 +92,9 @@ fn bills_for(day: Day, hour: Int, run_lengths: [Int]) -> List<(Int, Int)> {
 
 test "it agrees with the model that tries everything" {
   set_time_limit(120s)
+  is_ongoing = each(false, true)
   for seed in 0..1000 {
-    day = tiny_day(u64(seed))
+    day = tiny_day(u64(seed), is_ongoing)
     expect best_score(day) == model.best_score(day)
   }
 }

@@ -33,9 +33,12 @@ pub fn best_score(day: Day) -> Score {
     best = next
   }
 
-  finished = best.filter_map((plant, score) => if may_all_stop(day, plant) { score } else { none })
-  (shortfall, cost) = finished.min() else panic("leaving every chiller off always works")
-  Score { shortfall, cost }
+  finished = best.filter_map((plant, (shortfall, cost)) => {
+    if not may_all_stop(day, plant) { return none }
+    Score { shortfall, reserve_missing: max(day.tank.reserve - plant.level, 0), cost }
+  })
+
+  finished.min() else panic("leaving every chiller off always works")
 }
 
 fn may_stop(day: Day, plant: Plant, index: Int) -> Bool {

@@ -5,8 +5,8 @@
 // It depends on the *stock*: the tank's level, plus what this hour has made so far, less the hour's
 // demand. Each further unit of stock saves no more than the one before, so an outlook is a convex
 // curve of straight stretches, and is exact however large the tank is.
-import ./day { Day }
-import ./score { Score, unit_unserved }
+import ./day { Day, Tank }
+import ./score { Score, unit_of_reserve, unit_unserved }
 
 // Each of the `width` units of stock just below `end` saves `saving`.
 type Stretch { width: Int, saving: Score, end: Int = 0, score_at_end: Score = Score {} }
@@ -91,11 +91,16 @@ pub fn within_hour(day: Day, hour: Int, at_end: Outlook) -> List<Outlook> {
   outlooks
 }
 
+// Cold that's left over counts toward the reserve, and above that is worth nothing.
+fn after_the_day(tank: Tank) -> Outlook {
+  reserve = Stretch { width: tank.reserve, saving: unit_of_reserve }
+  spare = Stretch { width: tank.capacity - tank.reserve, saving: Score {} }
+  Outlook([reserve, spare], tank.capacity, Score {})
+}
+
 // The outlook at the end of each hour.
 pub fn at_hour_ends(day: Day) -> List<Outlook> {
-  full = day.tank.capacity
-  var later = Outlook([Stretch { width: full, saving: Score {} }], full, Score {})
-  var later_demand = 0, outlooks = List<Outlook>()
+  var later = after_the_day(day.tank), later_demand = 0, outlooks = List<Outlook>()
   for hour, demand in reverse day.demand {
     at_end = later.an_hour_earlier(later_demand, demand)
     later = within_hour(day, hour, at_end)[0]

@@ -3,12 +3,12 @@ import ./model
 import ./sample_days { tiny_day }
 
 test "no real plan beats the outlook" (seed: u64) {
-  day = tiny_day(seed)
+  day = tiny_day(seed, is_ongoing: each(false, true))
   expect score_at_start(day, at_hour_ends(day)) <= model.best_score(day)
 }
 
 test "the outlook is exact if chillers have no minimums" (seed: u64) {
-  strict = tiny_day(seed)
+  strict = tiny_day(seed, is_ongoing: each(false, true))
   chillers = strict.chillers.map(chiller => Chiller { ..chiller, min_output: 1, min_run_hours: 1 })
   day = Day { ..strict, chillers }
   expect score_at_start(day, at_hour_ends(day)) == model.best_score(day)

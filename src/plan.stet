@@ -17,9 +17,11 @@ pub data Hour {
   cost: Int,  // in thousandths of a fils
 }
 
-pub data Plan { shortfall: Int, cost: Int, hours: List<Hour> }
+pub data Plan { shortfall: Int, reserve_missing: Int, cost: Int, hours: List<Hour> }
 
-pub fn Plan.score(self) -> Score { Score { shortfall: @shortfall, cost: @cost } }
+pub fn Plan.score(self) -> Score {
+  Score { shortfall: @shortfall, reserve_missing: @reserve_missing, cost: @cost }
+}
 
 pub type Unworkable = wrong_size | tank_overflows(hour: Int) | chiller_misused(index: Int)
 
@@ -46,7 +48,12 @@ pub fn settle(day: Day, schedule: Schedule) -> Plan {
     }
   }
 
-  Plan { shortfall: hours.sum(hour => hour.shortfall), cost: hours.sum(hour => hour.cost), hours }
+  Plan {
+    shortfall: hours.sum(hour => hour.shortfall),
+    reserve_missing: max(day.tank.reserve - hours[hours.size - 1].tank_level, 0),
+    cost: hours.sum(hour => hour.cost),
+    hours,
+  }
 }
 
 fn settle_hours(day: Day, schedule: Schedule) -> List<Hour> {

@@ -17,8 +17,8 @@ pub Message is Json { tag = :member("type") }
 // plan was found, which a call's first plan doesn't have.
 pub data Offer { id: Text, tank_step: Int?, chillers: List<Text>, plan: Plan }
 
-// `shortfall` and `cost` repeat those of the call's last plan.
-pub data Done { id: Text, reason: Ending, shortfall: Int, cost: Int }
+// The totals repeat those of the call's last plan.
+pub data Done { id: Text, reason: Ending, shortfall: Int, reserve_missing: Int, cost: Int }
 pub type Ending = optimal | search_limit | deadline | shutdown
 
 pub data Refusal { code: ErrorCode, message: Text }

@@ -19,6 +19,13 @@ expect complaint("[20,40]", "[20]") == `"day": prices and demand must cover the 
 expect complaint("[20,40]", "[-20,0]") == "accepted"
 expect complaint("500", "600001") == `"deadline_ms": must be 0 to 600000`
 expect complaint(`"level":1`, `"level":7`) == `"day.tank": level can't be more than capacity`
+expect complaint(`"level":1`, `"level":1,"reserve":6`) == "accepted"
+
+expect complaint(`"capacity":6`, `"capacity":10,"reserve":11`)
+  == `"day.tank": reserve can't be more than capacity`
+
+expect complaint(`"level":1`, `"level":1,"reserve":-1`)
+  == `"day.tank.reserve": must be 0 to 100000000`
 
 expect complaint(`"A"`, `"A","min_output":6`)
   == `"day.chillers[0]": min_output can't be more than capacity`

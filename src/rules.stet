@@ -12,6 +12,8 @@ pub spec fn is_workable(day: Day, plan: Plan) -> Bool {
       is_run_properly(chiller, outputs_of(plan.hours, index))
     })
     and plan.shortfall == plan.hours.sum(hour => hour.shortfall)
+    and plan.reserve_missing
+      == max(day.tank.reserve - level_before(day, plan.hours, plan.hours.size), 0)
     and plan.cost == plan.hours.sum(hour => hour.cost)
 }
 
@@ -91,7 +93,10 @@ pub spec fn level_after(day: Day, schedule: [[Int]], hours: Int) -> Int {
 
 pub spec fn improves_on(new: Plan, earlier: Plan) -> Bool {
   new.shortfall <= earlier.shortfall
-    and (new.shortfall < earlier.shortfall or new.cost < earlier.cost)
+    and (new.shortfall < earlier.shortfall or new.reserve_missing <= earlier.reserve_missing)
+    and (new.shortfall < earlier.shortfall
+      or new.reserve_missing < earlier.reserve_missing
+      or new.cost < earlier.cost)
 }
 
 pub spec fn names_columns(day: Day, names: [Text]) -> Bool {

@@ -4,7 +4,7 @@ import ./day { Chiller, Day, Tank }
 
 // A day that's small enough to solve by trying everything. It may have no tank or no chillers,
 // prices that tie or are negative, breakdowns, and more demand than the plant can meet.
-pub fn tiny_day(seed: u64) -> Day {
+pub fn tiny_day(seed: u64, is_ongoing: Bool) -> Day {
   var rng = random.new(seed)
   hours = 1 + rng.below(6)
   tank_capacity = rng.below(13)
@@ -22,17 +22,19 @@ pub fn tiny_day(seed: u64) -> Day {
   }
 
   peak = 1 + rng.below(10)
-  Day {
+  day = Day {
     demand: List.filled_by(hours, _ => rng.below(peak + 1)),
     prices: List.filled_by(hours, _ => rng.below(9) - 1),
     tank: Tank { capacity: tank_capacity, level: rng.below(tank_capacity + 1) },
     chillers,
   }
+
+  if is_ongoing { ongoing(day, edit rng) } else { day }
 }
 
 // A day of up to 48 hours or up to 7 chillers, in amounts that are small enough for merit_model.
 // With few tank levels and many long runs to choose among, its sweeps often run out of room.
-pub fn tight_day(seed: u64) -> Day {
+pub fn tight_day(seed: u64, is_ongoing: Bool) -> Day {
   var rng = random.new(seed)
   shapes = [(48, 3, 10), (24, 4, 8), (16, 5, 6), (12, 7, 4)]
   (hours, count, longest_run) = shapes[rng.below(shapes.size)]
@@ -51,12 +53,20 @@ pub fn tight_day(seed: u64) -> Day {
   }
 
   tank_capacity = rng.below(largest + 2)
-  Day {
+  day = Day {
     demand: List.filled_by(hours, _ => rng.below(2 * largest + 3)),
     prices: List.filled_by(hours, _ => rng.below(12) - 2),
     tank: Tank { capacity: tank_capacity, level: rng.below(tank_capacity + 1) },
     chillers,
   }
+
+  if is_ongoing { ongoing(day, edit rng) } else { day }
+}
+
+// The same day in a plant that never stops, where the tank may have a reserve.
+fn ongoing(day: Day, edit rng: random.Rng) -> Day {
+  reserve = one_of(edit rng, [0, day.tank.capacity, rng.below(day.tank.capacity + 1)])
+  Day { ..day, tank: Tank { ..day.tank, reserve } }
 }
 
 // The same day in a plant of 32 chillers, of which the new ones are down throughout.
@@ -76,7 +86,11 @@ pub fn scaled(day: Day, factor: Int) -> Day {
   Day {
     demand: day.demand.map(demand => demand * factor),
     prices: day.prices,
-    tank: Tank { capacity: day.tank.capacity * factor, level: day.tank.level * factor },
+    tank: Tank {
+      capacity: day.tank.capacity * factor,
+      level: day.tank.level * factor,
+      reserve: day.tank.reserve * factor,
+    },
     chillers: day.chillers.map(chiller => Chiller {
       ..chiller,
       capacity: chiller.capacity * factor,
@@ -87,7 +101,7 @@ pub fn scaled(day: Day, factor: Int) -> Day {
 
 // A day of any size that a call may have. Nothing in it is round, and it leans toward what corners
 // a planner: a small tank, long runs, chillers that can't turn down, and prices below 0.
-pub fn awkward_day(seed: u64) -> Day {
+pub fn awkward_day(seed: u64, is_ongoing: Bool) -> Day {
   var rng = random.new(seed)
   hours = one_of(edit rng, [48, 24, 1 + rng.below(48)])
   count = one_of(edit rng, [32, 1 + rng.below(32), 1 + rng.below(8), 1 + rng.below(8)])
@@ -111,7 +125,7 @@ pub fn awkward_day(seed: u64) -> Day {
   peak = one_of(edit rng, [largest, plant / 2, plant, 3 * plant])
   dearest = one_of(edit rng, [100_000, 50, 1])
   cheapest = one_of(edit rng, [-100_000, -dearest, 0])
-  Day {
+  day = Day {
     demand: List.filled_by(hours, _ => if rng.below(5) == 0 { 0 } else { rng.below(peak + 1) }),
     prices: List.filled_by(hours, _ => cheapest + rng.below(dearest - cheapest + 1)),
     tank: Tank {
@@ -120,6 +134,8 @@ pub fn awkward_day(seed: u64) -> Day {
     },
     chillers,
   }
+
+  if is_ongoing { ongoing(day, edit rng) } else { day }
 }
 
 fn one_of(edit rng: random.Rng, choices: [Int]) -> Int { choices[rng.below(choices.size)] }

@@ -98,6 +98,7 @@ fn Search.after_sweep(self, day: Day, sweep: Sweep) -> Progress {
 spec fn divides_amounts(day: Day, step: Int) -> Bool {
   divides(step, day.tank.capacity)
     and divides(step, day.tank.level)
+    and divides(step, day.tank.reserve)
     and (every demand in day.demand { divides(step, demand) })
     and every chiller in day.chillers {
       divides(step, chiller.capacity) and divides(step, chiller.min_output)
@@ -126,7 +127,7 @@ fn common_divisor(amounts: [Int]) -> Int {
 fn finest_step(day: Day) -> Int {
   claim divides_amounts(day, result)
 
-  var amounts: List<Int> = [day.tank.capacity, day.tank.level]
+  var amounts: List<Int> = [day.tank.capacity, day.tank.level, day.tank.reserve]
   amounts.append(day.demand.map(demand => Int(demand)))
   amounts.append(day.chillers.map(chiller => Int(chiller.capacity)))
   amounts.append(day.chillers.map(chiller => Int(chiller.min_output)))

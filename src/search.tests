@@ -23,8 +23,9 @@ fn searched(day: Day, max_slices: Int = Int.max_value()) -> Search {
 
 test "the search ends with the model's best score" {
   set_time_limit(120s)
+  is_ongoing = each(false, true)
   for seed in 0..3000 {
-    day = tiny_day(u64(seed))
+    day = tiny_day(u64(seed), is_ongoing)
     search = searched(day)
     expect search.progress is :optimal
     expect search.best == model.best_score(day)
@@ -45,9 +46,10 @@ fn best_after_one_finest_sweep(day: Day) -> Score {
 
 test "a crowded search widens until it has the best plan, and only then calls it optimal" {
   set_time_limit(240s)
+  is_ongoing = each(false, true)
   var widened_to_optimal = 0, exhausted = 0
   for seed in 0..150 {
-    day = tight_day(u64(seed))
+    day = tight_day(u64(seed), is_ongoing)
     best = merit_model.best_score(day)
     search = searched(day)
     if search.progress is :optimal {
@@ -66,19 +68,37 @@ test "a crowded search widens until it has the best plan, and only then calls it
 
 test "the best plan is found wherever its chillers stand in the largest plant" {
   set_time_limit(120s)
+  is_ongoing = each(false, true)
   for seed in 100..115 {
-    day = tight_day(u64(seed))
+    day = tight_day(u64(seed), is_ongoing)
     search = searched(among_broken_chillers(scaled(day, 1009), u64(seed)))
-    expect search.progress is :optimal
     expect search.best == merit_model.best_score(day).times(1009)
+
+    // A few ongoing days crowd even the widest sweep, with or without the broken chillers.
+    is_too_crowded = is_ongoing and searched(day).progress is :exhausted
+    expect search.progress is :optimal or is_too_crowded
   }
 }
 
 test "a large plant in round numbers is solved as exactly as a tiny one" (seed: u64) {
-  day = tiny_day(seed)
+  day = tiny_day(seed, is_ongoing: each(false, true))
   search = searched(scaled(day, 150_000))
   expect search.progress is :optimal
   expect search.best == model.best_score(day).times(150_000)
+}
+
+test "a reserve that's the day's only odd amount is met exactly" {
+  day = Day {
+    demand: [0, 200],
+    prices: [1, 2],
+    tank: Tank { capacity: 500, level: 0, reserve: 33 },
+    chillers: [
+      Chiller { name: "A", capacity: 300, min_output: 100, wh_per_unit: 1, min_run_hours: 2 },
+    ],
+  }
+
+  search = searched(day)
+  expect search.progress is :optimal and search.best == Score { cost: 133 + 2 * 100 }
 }
 
 test "a search that can't reach single units doesn't call its plan optimal" {
@@ -118,8 +138,9 @@ test "no sweep is larger than the limits, even for the largest plant" {
 
 test "a search of a large, awkward day only finds workable plans, each better than the last" {
   set_time_limit(120s)
+  is_ongoing = each(false, true)
   for seed in 1000..1040 {
-    search = searched(awkward_day(u64(seed)), max_slices: 4)
+    search = searched(awkward_day(u64(seed), is_ongoing), max_slices: 4)
     expect search.best_conceivable <= search.best
   }
 }

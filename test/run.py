@@ -83,6 +83,7 @@ def audit_plan(day, plan):
         assert hour["shortfall"] == 0 or level == 0
         assert hour["cost"] == sum(price * output * chiller["wh_per_unit"]
                                    for output, chiller in zip(hour["outputs"], day["chillers"]))
+    assert plan["reserve_missing"] == max(day["tank"].get("reserve", 0) - level, 0)
     for total in ("cost", "shortfall"):
         assert plan[total] == sum(hour[total] for hour in plan["hours"])
     for index, chiller in enumerate(day["chillers"]):
@@ -91,6 +92,10 @@ def audit_plan(day, plan):
         assert not any(outputs[hour] for hour in chiller["down_hours"])
         runs = "".join("x" if output else " " for output in outputs).split()
         assert all(len(run) >= chiller["min_run_hours"] for run in runs)
+
+
+def score(totals):
+    return totals["shortfall"], totals["reserve_missing"], totals["cost"]
 
 
 class Exchange:
@@ -119,9 +124,9 @@ class Exchange:
         plans = [message["plan"] for message in messages if message["type"] == "plan"]
         for plan in plans:
             audit_plan(self.call["day"], plan)
-        scores = [(plan["shortfall"], plan["cost"]) for plan in plans]
+        scores = [score(plan) for plan in plans]
         assert all(later < earlier for earlier, later in zip(scores, scores[1:]))
-        assert scores[-1] == (done["shortfall"], done["cost"])
+        assert scores[-1] == score(done)
         steps = [message["tank_step"] for message in messages[1:]]
         assert steps == sorted(steps, reverse=True)
         assert self.seconds < self.call["deadline_ms"] / 1000 + SLACK_SECONDS, self.seconds
