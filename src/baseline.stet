@@ -46,7 +46,7 @@ fn Draft.call_on(edit self, day: Day, index: Int, hour: Int, level: Int) {
   chiller = day.chillers[index]
   if @schedule[hour][index] == 0 {
     was_running = hour > 0 and @schedule[hour - 1][index] > 0
-    end = hour + if was_running { 1 } else { chiller.min_run_hours }
+    end = if was_running { hour + 1 } else { day.run_end(chiller, hour) }
     if not day.is_available(chiller, hour, end) { return }
     if @would_overflow(day, level, hour, end, chiller.min_output) { return }
     @add(day, index, hour, end, chiller.min_output)

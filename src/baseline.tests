@@ -22,6 +22,11 @@ test "a chiller isn't started if its minimum run would overflow the tank" {
   expect follow_demand(two_chillers(2)) == [[6, 0], [1, 0], [3, 0]]
 }
 
+test "with an open end, a chiller may start in the last hour" {
+  day = Day { ..two_chillers(1), open_end: true, demand: [0, 0, 5] }
+  expect follow_demand(day) == [[0, 0], [0, 0], [0, 5]]
+}
+
 test "every day gets a workable first plan" {
   is_ongoing = each(false, true)
   for seed in 0..5000 {

@@ -38,6 +38,7 @@ pub data Day is Json {
   prices: List<Price>,
   tank: Tank,
   chillers: List<Chiller>,
+  open_end: Bool = false,  // whether the plant carries on after the last hour
 }
   where 1 <= demand.size <= max_hours, "demand must cover 1 to 48 hours",
     prices.size == demand.size, "prices and demand must cover the same hours",
@@ -54,6 +55,13 @@ fn are_down_within(chillers: [Chiller], hours: Int) -> Bool {
 }
 
 pub fn Day.hours(self) -> Size { @demand.size }
+
+// The hour from which a chiller that starts in this one is free to stop. With an open end, whatever
+// is left of its minimum run belongs to the next day.
+pub fn Day.run_end(self, chiller: Chiller, start: Int) -> Int {
+  end = start + chiller.min_run_hours
+  if @open_end { min(end, @hours()) } else { end }
+}
 
 // Whether the chiller can run through all of `start..end`, before any breakdown and the day's end.
 pub fn Day.is_available(self, chiller: Chiller, start: Int, end: Int) -> Bool {

@@ -30,9 +30,10 @@ pub fn Duties.after_resting(self, index: Int) -> Duties? {
 // The duties after the chiller has run in this hour, or none if it can't.
 pub fn Duties.after_running(self, day: Day, hour: Int, index: Int) -> Duties? {
   chiller = day.chillers[index]
-  length: Int = if @owed[index] == off { chiller.min_run_hours } else { max(@hours_owed(index), 1) }
-  if not day.is_available(chiller, hour, hour + length) { return none }
-  @with_owed(index, u8(length - 1))
+  is_starting = @owed[index] == off
+  end = if is_starting { day.run_end(chiller, hour) } else { hour + max(@hours_owed(index), 1) }
+  if not day.is_available(chiller, hour, end) { return none }
+  @with_owed(index, u8(end - hour - 1))
 }
 
 fn Duties.with_owed(take self, index: Int, hours: u8) -> Duties {

@@ -76,6 +76,8 @@ fn day_of(demand: [Int], tank: Str, chiller: Str = "", prices: [Int] = [10, 10, 
     + "{chiller}}]}"
 }
 
+fn open_ended(day: Str) -> Text { day.replace(`"tank"`, `"open_end":true,"tank"`) }
+
 // The day's last plan, which has to be called optimal.
 fn best_plan(day: Str) -> Plan {
   messages = exchange("a", call_line("best", day))
@@ -108,6 +110,26 @@ test "customers come before the reserve" with scenarios {
     empty = best_plan(day_of([10, 10, 18], tank))
     expect empty.produced() == [10, 10, 10]
     expect empty.score() == Score { shortfall: 3, reserve_missing: 5, cost: 30_000 }
+  })
+}
+
+const no_tank = `"capacity":0,"level":0`
+
+test "a run may cross midnight if the day has an open end" with scenarios {
+  with_server(() => {
+    day = day_of([0, 0, 5], no_tank)
+    crossing = best_plan(open_ended(day))
+    expect crossing.produced() == [0, 0, 5] and crossing.score() == Score { cost: 5000 }
+
+    closed = best_plan(day)
+    expect closed.produced() == [0, 0, 0] and closed.score() == Score { shortfall: 5 }
+  })
+}
+
+test "an open end doesn't let a chiller start just before a breakdown" with scenarios {
+  with_server(() => {
+    plan = best_plan(open_ended(day_of([0, 5, 5], no_tank, `,"down_hours":[2]`)))
+    expect plan.produced() == [0, 0, 0]
   })
 }
 

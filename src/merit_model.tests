@@ -38,7 +38,10 @@ pub fn best_score(day: Day) -> Score {
     best = next
   }
 
-  best.retain((lengths, _) => every index, length in lengths { may_stop(day, index, length) })
+  if not day.open_end {
+    best.retain((lengths, _) => every index, length in lengths { may_stop(day, index, length) })
+  }
+
   var finished = List<Score>()
   for _, levels in best {
     for level, so_far in levels {

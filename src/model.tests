@@ -34,7 +34,7 @@ pub fn best_score(day: Day) -> Score {
   }
 
   finished = best.filter_map((plant, (shortfall, cost)) => {
-    if not may_all_stop(day, plant) { return none }
+    if not (day.open_end or may_all_stop(day, plant)) { return none }
     Score { shortfall, reserve_missing: max(day.tank.reserve - plant.level, 0), cost }
   })
 

@@ -43,7 +43,7 @@ pub fn settle(day: Day, schedule: Schedule) -> Plan {
   hours = settle_hours(day, schedule)
   for index, chiller in day.chillers {
     prove hours.map(hour => hour.outputs[index]) == rules.column(schedule, index)
-    if not can_follow(chiller, hours.map(hour => hour.outputs[index])) {
+    if not can_follow(day, chiller, hours.map(hour => hour.outputs[index])) {
       fail Unworkable.chiller_misused(index)
     }
   }
@@ -120,15 +120,16 @@ fn settle_hour(day: Day, at: Int, level: Int, outputs: [Int]) -> Hour {
 }
 
 // Whether the chiller can make these outputs, one for each hour of the day.
-fn can_follow(chiller: Chiller, outputs: [Int]) -> Bool {
-  claim result == rules.is_run_properly(chiller, outputs)
+fn can_follow(day: Day, chiller: Chiller, outputs: [Int]) -> Bool {
+  require outputs.size == day.hours()
+  claim result == rules.is_run_properly(day, chiller, outputs)
 
   for at, output in outputs {
     if output == 0 { continue }
     if output < chiller.min_output or output > chiller.capacity { return false }
     if chiller.down_hours.has(at) { return false }
     if at == 0 or outputs[at - 1] == 0 {
-      end = at + chiller.min_run_hours
+      end = day.run_end(chiller, at)
       if end > outputs.size or outputs[at..end].has(0) { return false }
     }
   }

@@ -39,6 +39,12 @@ test "a run can't be cut short, even by the start or the end of the day" {
   expect settle(four_hours(), making(outputs)) fails :chiller_misused(0)
 }
 
+test "an open end excuses only a run that reaches the last hour" {
+  day = Day { ..four_hours(), open_end: true }
+  expect settle(day, making([0, 0, 0, 2])).cost == 8000
+  expect settle(day, making(each([2, 0, 0, 2], [0, 0, 2, 0]))) fails :chiller_misused(0)
+}
+
 test "a running chiller stays within its range" {
   expect settle(four_hours(), making([0, 0, each(1, 6), 2])) fails :chiller_misused(0)
 }

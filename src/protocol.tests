@@ -27,6 +27,9 @@ expect complaint(`"capacity":6`, `"capacity":10,"reserve":11`)
 expect complaint(`"level":1`, `"level":1,"reserve":-1`)
   == `"day.tank.reserve": must be 0 to 100000000`
 
+expect complaint(`"tank"`, `"open_end":false,"tank"`) == "accepted"
+expect complaint(`"tank"`, `"open_end":1,"tank"`) == `"day.open_end": must be true or false`
+
 expect complaint(`"A"`, `"A","min_output":6`)
   == `"day.chillers[0]": min_output can't be more than capacity`
 

@@ -9,7 +9,7 @@ pub spec fn is_workable(day: Day, plan: Plan) -> Bool {
       is_right_hour(day, at, level_before(day, plan.hours, at), hour)
     })
     and (every index, chiller in day.chillers {
-      is_run_properly(chiller, outputs_of(plan.hours, index))
+      is_run_properly(day, chiller, outputs_of(plan.hours, index))
     })
     and plan.shortfall == plan.hours.sum(hour => hour.shortfall)
     and plan.reserve_missing
@@ -47,27 +47,36 @@ spec fn watt_hours(chillers: [Chiller], outputs: [Int]) -> Int {
 }
 
 // `outputs` is what the chiller makes in each hour of the day.
-pub spec fn is_run_properly(chiller: Chiller, outputs: [Int]) -> Bool {
+pub spec fn is_run_properly(day: Day, chiller: Chiller, outputs: [Int]) -> Bool {
   every at, output in outputs {
     if output != 0 {
       chiller.min_output <= output <= chiller.capacity
         and not chiller.down_hours.has(at)
-        and (is_running(outputs, at - 1) or runs_for(outputs, at, chiller.min_run_hours))
+        and (is_running(outputs, at - 1)
+          or runs_until(outputs, at, earliest_stop(day, chiller, at)))
     }
   }
 }
 
 spec fn is_running(outputs: [Int], at: Int) -> Bool { 0 <= at < outputs.size and outputs[at] != 0 }
 
-spec fn runs_for(outputs: [Int], start: Int, length: Int) -> Bool {
-  every at in start..start + length { is_running(outputs, at) }
+spec fn runs_until(outputs: [Int], start: Int, end: Int) -> Bool {
+  every at in start..end { is_running(outputs, at) }
+}
+
+// A run lasts its minimum, or else reaches the last hour of a day that has an open end.
+pub spec fn earliest_stop(day: Day, chiller: Chiller, start: Int) -> Int {
+  if day.open_end and start + chiller.min_run_hours > day.demand.size { return day.demand.size }
+  start + chiller.min_run_hours
 }
 
 // Whether the plant can follow what a planner proposes. `schedule[hour][chiller]` is an output.
 pub spec fn is_feasible(day: Day, schedule: [[Int]]) -> Bool {
   has_shape(day, schedule)
     and never_overflows(day, schedule, day.demand.size)
-    and every index, chiller in day.chillers { is_run_properly(chiller, column(schedule, index)) }
+    and every index, chiller in day.chillers {
+      is_run_properly(day, chiller, column(schedule, index))
+    }
 }
 
 pub spec fn has_shape(day: Day, schedule: [[Int]]) -> Bool {

@@ -63,10 +63,10 @@ pub fn tight_day(seed: u64, is_ongoing: Bool) -> Day {
   if is_ongoing { ongoing(day, edit rng) } else { day }
 }
 
-// The same day in a plant that never stops, where the tank may have a reserve.
+// The same day in a plant that never stops, so it may have a reserve and an open end.
 fn ongoing(day: Day, edit rng: random.Rng) -> Day {
   reserve = one_of(edit rng, [0, day.tank.capacity, rng.below(day.tank.capacity + 1)])
-  Day { ..day, tank: Tank { ..day.tank, reserve } }
+  Day { ..day, tank: Tank { ..day.tank, reserve }, open_end: rng.below(2) == 0 }
 }
 
 // The same day in a plant of 32 chillers, of which the new ones are down throughout.
@@ -84,8 +84,8 @@ pub fn among_broken_chillers(day: Day, seed: u64) -> Day {
 // The same day, with every amount of cooling multiplied.
 pub fn scaled(day: Day, factor: Int) -> Day {
   Day {
+    ..day,
     demand: day.demand.map(demand => demand * factor),
-    prices: day.prices,
     tank: Tank {
       capacity: day.tank.capacity * factor,
       level: day.tank.level * factor,

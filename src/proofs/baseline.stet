@@ -6,7 +6,7 @@ spec fn is_sound(day: Day, draft: Draft, hour: Int) -> Bool {
   is_tallied(day, draft)
     and rules.never_overflows(day, draft.schedule, day.demand.size)
     and every index, chiller in day.chillers {
-      is_settled(chiller, rules.column(draft.schedule, index), hour)
+      is_settled(day, chiller, rules.column(draft.schedule, index), hour)
     }
 }
 
@@ -16,8 +16,8 @@ spec fn is_tallied(day: Day, draft: Draft) -> Bool {
     and every at, surplus in draft.surplus { surplus == draft.schedule[at].sum() - day.demand[at] }
 }
 
-spec fn is_settled(chiller: Chiller, outputs: [Int], hour: Int) -> Bool {
-  rules.is_run_properly(chiller, outputs) and every at in max(hour, 0) + 1..outputs.size {
+spec fn is_settled(day: Day, chiller: Chiller, outputs: [Int], hour: Int) -> Bool {
+  rules.is_run_properly(day, chiller, outputs) and every at in max(hour, 0) + 1..outputs.size {
     if outputs[at] != 0 { outputs[at - 1] != 0 }
   }
 }
@@ -79,15 +79,24 @@ proof fn columns_after_raising(
   }
 }
 
-proof fn run_is_proper(chiller: Chiller, before: [Int], after: [Int], hour: Int, end: Int) {
-  require is_settled(chiller, before, hour) and 0 <= hour < end <= before.size and before[hour] == 0
-  require end == hour + chiller.min_run_hours or (hour > 0 and before[hour - 1] != 0)
+proof fn run_is_proper(
+  day: Day,
+  chiller: Chiller,
+  before: [Int],
+  after: [Int],
+  hour: Int,
+  end: Int,
+) {
+  require is_settled(day, chiller, before, hour)
+    and 0 <= hour < end <= before.size
+    and before[hour] == 0
+  require end == rules.earliest_stop(day, chiller, hour) or (hour > 0 and before[hour - 1] != 0)
   require every down in chiller.down_hours { not (hour <= down < end) }
   require after.size == before.size and every at in 0..before.size {
     after[at] == before[at] + if hour <= at < end { chiller.min_output } else { 0 }
   }
 
-  claim is_settled(chiller, after, hour)
+  claim is_settled(day, chiller, after, hour)
 }
 
 // A whole run is written in as it starts, and only if the tank has room for it.
@@ -95,7 +104,7 @@ proof fn starting_is_sound(day: Day, before: Draft, after: Draft, index: Int, ho
   require 0 <= index < day.chillers.size and 0 <= hour < end <= day.demand.size
   require is_sound(day, before, hour) and before.schedule[hour][index] == 0
   require is_raised(day, before, after, index, hour, end, day.chillers[index].min_output)
-  require end == hour + day.chillers[index].min_run_hours
+  require end == rules.earliest_stop(day, day.chillers[index], hour)
     or (hour > 0 and before.schedule[hour - 1][index] != 0)
   require every down in day.chillers[index].down_hours { not (hour <= down < end) }
   require every hours in hour + 1..=day.demand.size {
@@ -120,6 +129,7 @@ proof fn starting_is_sound(day: Day, before: Draft, after: Draft, index: Int, ho
 
   columns_after_raising(day, before, after, index, hour, end, chiller.min_output)
   run_is_proper(
+    day,
     chiller,
     rules.column(before.schedule, index),
     rules.column(after.schedule, index),
@@ -128,14 +138,21 @@ proof fn starting_is_sound(day: Day, before: Draft, after: Draft, index: Int, ho
   )
 }
 
-proof fn top_up_is_proper(chiller: Chiller, before: [Int], after: [Int], hour: Int, extra: Int) {
-  require is_settled(chiller, before, hour) and 0 <= hour < before.size and before[hour] != 0
+proof fn top_up_is_proper(
+  day: Day,
+  chiller: Chiller,
+  before: [Int],
+  after: [Int],
+  hour: Int,
+  extra: Int,
+) {
+  require is_settled(day, chiller, before, hour) and 0 <= hour < before.size and before[hour] != 0
   require 0 <= extra <= chiller.capacity - before[hour]
   require after.size == before.size and every at in 0..before.size {
     after[at] == before[at] + if at == hour { extra } else { 0 }
   }
 
-  claim is_settled(chiller, after, hour)
+  claim is_settled(day, chiller, after, hour)
 }
 
 // All that's added goes to unmet demand, so the tank's levels don't change.
@@ -164,6 +181,7 @@ proof fn topping_up_is_sound(
 
   columns_after_raising(day, before, after, index, hour, hour + 1, extra)
   top_up_is_proper(
+    day,
     day.chillers[index],
     rules.column(before.schedule, index),
     rules.column(after.schedule, index),

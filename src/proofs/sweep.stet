@@ -69,6 +69,7 @@ spec fn is_sound(day: Day, schedule: [[Int]], duties: Duties, hour: Int, decided
     and rules.never_overflows(day, schedule, hour)
     and every index, chiller in day.chillers {
       is_proper_so_far(
+        day,
         chiller,
         rules.column(schedule, index),
         if index < decided { hour + 1 } else { hour },
@@ -79,7 +80,13 @@ spec fn is_sound(day: Day, schedule: [[Int]], duties: Duties, hour: Int, decided
 
 // The first `hours` outputs keep the chiller's rules, if it goes on to run for the hours that it
 // owes.
-spec fn is_proper_so_far(chiller: Chiller, outputs: [Int], hours: Int, owed: Int?) -> Bool {
+spec fn is_proper_so_far(
+  day: Day,
+  chiller: Chiller,
+  outputs: [Int],
+  hours: Int,
+  owed: Int?,
+) -> Bool {
   0 <= hours <= outputs.size
     and (owed is none or (hours > 0 and outputs[hours - 1] != 0))
     and every at, output in outputs {
@@ -88,7 +95,7 @@ spec fn is_proper_so_far(chiller: Chiller, outputs: [Int], hours: Int, owed: Int
           and chiller.min_output <= output <= chiller.capacity
           and not chiller.down_hours.has(at)
           and ((at > 0 and outputs[at - 1] != 0)
-            or will_last(outputs, at, at + chiller.min_run_hours, hours, owed else 0))
+            or will_last(outputs, at, rules.earliest_stop(day, chiller, at), hours, owed else 0))
       }
     }
 }
@@ -115,8 +122,8 @@ spec fn follows(
     and duties.differs_only_at(next.duties, index)
     and (output == 0 or next.stock <= day.tank.capacity)
     and may_make(
+      day,
       day.chillers[index],
-      day.demand.size,
       hour,
       output,
       duties.owed_by(index),
@@ -126,18 +133,18 @@ spec fn follows(
 
 // Whether the chiller may make this output, if it owed `owed` hours before and `then_owed` after.
 spec fn may_make(
+  day: Day,
   chiller: Chiller,
-  hours: Int,
   hour: Int,
   output: Int,
   owed: Int?,
   then_owed: Int?,
 ) -> Bool {
   if output == 0 { return (owed else 0) <= 0 and then_owed is none }
-  length = owed else chiller.min_run_hours
+  length = owed else (rules.earliest_stop(day, chiller, hour) - hour)
   chiller.min_output <= output <= chiller.capacity
     and not chiller.down_hours.has(hour)
-    and hour + length <= hours
+    and hour + length <= day.demand.size
     and then_owed is some(left)
     and left >= length - 1
 }
