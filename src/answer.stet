@@ -18,6 +18,8 @@ const overload_pause = 10ms
 const shutdown_check_interval = 100ms
 
 pub fn answer(edit connection: Connection, call: Call, read_at: MonotonicTime) {
+  proved require rules.has_room_for_owed(call.day)
+
   // Every plan that's sent is workable for this call's day, and names the chiller of each column.
   claim before send(_, message) {
     if message is :plan(offer) {

@@ -1,24 +1,24 @@
 // A call's first plan, which is quick enough to make for any deadline. It runs the plant as one
-// would without a planner: use what's in the tank, and then follow the demand with the most
-// efficient chillers, whatever the price.
+// would without a planner: finish the runs that are owed, use what's in the tank, and then follow
+// the demand with the most efficient chillers, whatever the price.
 part proofs/baseline
 
 import ./day { Chiller, Day }
+import ./owed
 import ./plan { Schedule }
 import ./rules
 
 pub fn follow_demand(day: Day) -> Schedule {
+  proved require rules.has_room_for_owed(day)
   claim rules.is_feasible(day, result)
 
   by_efficiency = List
     .filled_by(day.chillers.size, index => index)
     .sorted_by(index => day.chillers[index].wh_per_unit)
 
-  var draft = Draft {
-    schedule: List.filled(day.hours(), List.filled(day.chillers.size, 0)),
-    surplus: day.demand.map(demand => -demand),
-  }
-
+  schedule = owed.schedule(day)
+  surplus = List.filled_by(day.hours(), hour => schedule[hour].sum() - day.demand[hour])
+  var draft = Draft { schedule, surplus }
   var level: Int = day.tank.level
   for hour in 0..day.hours() {
     invariant is_sound(day, draft, hour) and level == rules.level_after(day, draft.schedule, hour)
@@ -45,7 +45,7 @@ fn Draft.call_on(edit self, day: Day, index: Int, hour: Int, level: Int) {
 
   chiller = day.chillers[index]
   if @schedule[hour][index] == 0 {
-    was_running = hour > 0 and @schedule[hour - 1][index] > 0
+    was_running = if hour == 0 { chiller.running_hours > 0 } else { @schedule[hour - 1][index] > 0 }
     end = if was_running { hour + 1 } else { day.run_end(chiller, hour) }
     if not day.is_available(chiller, hour, end) { return }
     if @would_overflow(day, level, hour, end, chiller.min_output) { return }

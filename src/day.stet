@@ -5,6 +5,7 @@ import json { Json }
 
 pub const max_hours = 48
 pub const max_chillers = 32
+pub const max_running_hours = 100_000
 
 // An amount of cooling, in whatever unit the plant uses, such as ton-hours.
 pub type Units = Int where 0 <= it <= 100_000_000
@@ -15,6 +16,7 @@ pub type Rating = Int where 1 <= it <= 1_000_000
 pub type Price = Int where -100_000 <= it <= 100_000  // in fils per kWh
 pub type WattHours = Int where 1 <= it <= 10_000
 pub type RunHours = Int where 1 <= it <= max_hours
+pub type RunningHours = Int where 0 <= it <= max_running_hours
 pub type Name = Text where 1 <= it.size <= 100
 
 pub data Chiller {
@@ -24,6 +26,7 @@ pub data Chiller {
   wh_per_unit: WattHours,
   min_run_hours: RunHours,
   down_hours: List<Int> = [],
+  running_hours: RunningHours = 0,  // unbroken, as the day begins, so 0 means that it's off
 }
   where min_output <= capacity, "min_output can't be more than capacity",
     down_hours.size <= max_hours, "has too many down_hours"
@@ -55,6 +58,14 @@ fn are_down_within(chillers: [Chiller], hours: Int) -> Bool {
 }
 
 pub fn Day.hours(self) -> Size { @demand.size }
+
+// For how many of the day's first hours the chiller has to run, to make up the minimum of a run
+// that began earlier. A breakdown ends that run.
+pub fn Day.hours_owed(self, chiller: Chiller) -> Int {
+  if chiller.running_hours == 0 { return 0 }
+  rest = max(chiller.min_run_hours - chiller.running_hours, 0)
+  min(rest, chiller.down_hours.min() else @hours())
+}
 
 // The hour from which a chiller that starts in this one is free to stop. With an open end, whatever
 // is left of its minimum run belongs to the next day.

@@ -7,7 +7,14 @@ const off: u8 = 255
 // A chiller that owes 0 hours is running, and is free to stop or to carry on.
 pub type Duties { owed: [u8; max_chillers] }
 
-pub const all_off = Duties { owed: [off; max_chillers] }
+pub fn Duties.at_start(day: Day) -> Duties {
+  var owed = [off; max_chillers]
+  for index, chiller in day.chillers {
+    if chiller.running_hours > 0 { owed[index] = u8(day.hours_owed(chiller)) }
+  }
+
+  Duties { owed }
+}
 
 // For proofs: the hours that a chiller owes, or none if it's off.
 pub spec fn Duties.owed_by(self, index: Int) -> Int? {

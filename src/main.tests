@@ -133,6 +133,62 @@ test "an open end doesn't let a chiller start just before a breakdown" with scen
   })
 }
 
+test "a running chiller makes up its minimum in every plan, and may then stop" with scenarios {
+  with_server(() => {
+    tank = `"capacity":10,"level":6`
+    day = day_of([2, 2, 2], tank, `,"running_hours":1`)
+    owing = best_plan(day)
+    expect owing.produced() == [4, 4, 0] and owing.levels() == [8, 10, 8]
+    expect owing.score() == Score { cost: 8000 }
+    expect offers(exchange("a", call_line("now", day, deadline_ms: 0)))[0].plan == owing
+
+    free = best_plan(day_of([2, 2, 2], tank, `,"running_hours":3`))
+    expect free.produced() == [0, 0, 0] and free.score() == Score {}
+  })
+}
+
+test "a running chiller may carry on with no new minimum" with scenarios {
+  with_server(() => {
+    running = best_plan(day_of([5, 0, 0], no_tank, `,"running_hours":7`))
+    expect running.produced() == [5, 0, 0] and running.score() == Score { cost: 5000 }
+
+    off = best_plan(day_of([5, 0, 0], no_tank, `,"running_hours":0`))
+    expect off.produced() == [0, 0, 0] and off.score() == Score { shortfall: 5 }
+  })
+}
+
+const small_tank = `"capacity":9,"level":6`
+
+test "owed hours that would overflow the tank get only no_plan, whatever the deadline"
+    with scenarios {
+  call = call_line("full", day_of([2, 2, 2], small_tank, `,"running_hours":1`), each(5000, 0))
+  with_server(() => {
+    reply = write_bytes("a", call + call_line("hot", small_day), 1s)
+    expect reply.bytes()
+      == `{"type":"error","code":"no_plan","message":`
+        + `"what the running chillers still owe would overflow the tank in hour 1"}`
+        + "\n"
+    expect reply.is_closed()
+  })
+}
+
+test "a breakdown ends what a running chiller owes" with scenarios {
+  with_server(() => {
+    soon = best_plan(day_of([2, 2, 2], small_tank, `,"running_hours":1,"down_hours":[1]`))
+    expect soon.produced() == [4, 0, 0] and soon.score() == Score { cost: 4000 }
+
+    now = best_plan(day_of([2, 2, 2], small_tank, `,"running_hours":1,"down_hours":[0]`))
+    expect now.produced() == [0, 0, 0] and now.score() == Score {}
+  })
+}
+
+test "a chiller that owes more hours than the day has runs through the last one" with scenarios {
+  with_server(() => {
+    plan = best_plan(day_of([0], `"capacity":10,"level":0`, `,"running_hours":1`))
+    expect plan.produced() == [4] and plan.score() == Score { cost: 4000 }
+  })
+}
+
 test "a call with no time at all still gets a plan" with scenarios {
   with_server(() => {
     day = small_day.replace("[0,0,4,4]", "[7,1]").replace("[10,10,40,40]", "[10,40]")

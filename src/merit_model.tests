@@ -14,7 +14,8 @@ pub fn best_score(day: Day) -> Score {
 
   // A key is how long each chiller has been running, counted up to its minimum.
   var best = Map<List<Int>, Levels>()
-  best.get_or_insert(List.filled(day.chillers.size, 0), unreached)[day.tank.level] = (0, 0)
+  at_start = day.chillers.map(chiller => min(Int(chiller.running_hours), chiller.min_run_hours))
+  best.get_or_insert(at_start, unreached)[day.tank.level] = (0, 0)
   for hour, demand in day.demand {
     var next = Map<List<Int>, Levels>()
     for run_lengths, levels in best {
@@ -39,7 +40,9 @@ pub fn best_score(day: Day) -> Score {
   }
 
   if not day.open_end {
-    best.retain((lengths, _) => every index, length in lengths { may_stop(day, index, length) })
+    best.retain((lengths, _) => every index, length in lengths {
+      may_stop(day, day.demand.size, index, length)
+    })
   }
 
   var finished = List<Score>()
@@ -50,18 +53,21 @@ pub fn best_score(day: Day) -> Score {
     }
   }
 
-  finished.min() else panic("leaving every chiller off always works")
+  finished.min() else panic("the day has no plan")
 }
 
-fn may_stop(day: Day, index: Int, run_length: Int) -> Bool {
-  run_length == 0 or run_length == day.chillers[index].min_run_hours
+fn may_stop(day: Day, hour: Int, index: Int, run_length: Int) -> Bool {
+  chiller = day.chillers[index]
+  if run_length == 0 or run_length == chiller.min_run_hours { return true }
+  began_before_the_day = run_length > hour
+  began_before_the_day and (hour == day.demand.size or chiller.down_hours.has(hour))
 }
 
 fn next_run_lengths(day: Day, hour: Int, run_lengths: [Int]) -> List<List<Int>> {
   var all: List<List<Int>> = [[]]
   for index, chiller in day.chillers {
     var lengths = List<Int>()
-    if may_stop(day, index, run_lengths[index]) { lengths.push(0) }
+    if may_stop(day, hour, index, run_lengths[index]) { lengths.push(0) }
     if not chiller.down_hours.has(hour) {
       lengths.push(min(run_lengths[index] + 1, chiller.min_run_hours))
     }

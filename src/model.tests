@@ -5,10 +5,16 @@ import ./score { Score }
 // `run_lengths` is how long each chiller has been running, counted up to its minimum.
 data Plant { level: Int, run_lengths: List<Int> }
 
-// Tries every output of every chiller and every amount served, in every hour.
-pub fn best_score(day: Day) -> Score {
+pub fn best_score(day: Day) -> Score { scores(day).min() else panic("the day has no plan") }
+pub fn has_plan(day: Day) -> Bool { not scores(day).is_empty() }
+
+// Tries every output of every chiller and every amount served, in every hour. Returns the best
+// score for each way that the plant can be left.
+fn scores(day: Day) -> List<Score> {
+  lengths_at_start =
+    day.chillers.map(chiller => min(Int(chiller.running_hours), chiller.min_run_hours))
   var best = Map<Plant, (Int, Int)>()
-  best[Plant { level: day.tank.level, run_lengths: List.filled(day.chillers.size, 0) }] = (0, 0)
+  best[Plant { level: day.tank.level, run_lengths: lengths_at_start }] = (0, 0)
   for hour, demand in day.demand {
     var next = Map<Plant, (Int, Int)>()
     for plant, (shortfall, cost) in best {
@@ -33,27 +39,30 @@ pub fn best_score(day: Day) -> Score {
     best = next
   }
 
-  finished = best.filter_map((plant, (shortfall, cost)) => {
+  best.filter_map((plant, (shortfall, cost)) => {
     if not (day.open_end or may_all_stop(day, plant)) { return none }
     Score { shortfall, reserve_missing: max(day.tank.reserve - plant.level, 0), cost }
   })
-
-  finished.min() else panic("leaving every chiller off always works")
 }
 
-fn may_stop(day: Day, plant: Plant, index: Int) -> Bool {
-  plant.run_lengths[index] == 0 or plant.run_lengths[index] == day.chillers[index].min_run_hours
+// A run from before the day is longer than the day so far. Only such a run may be cut short, by a
+// breakdown or by the day's end.
+fn may_stop(day: Day, hour: Int, plant: Plant, index: Int) -> Bool {
+  chiller = day.chillers[index]
+  length = plant.run_lengths[index]
+  is_interrupted = hour == day.demand.size or chiller.down_hours.has(hour)
+  length == 0 or length == chiller.min_run_hours or (length > hour and is_interrupted)
 }
 
 fn may_all_stop(day: Day, plant: Plant) -> Bool {
-  every index in 0..day.chillers.size { may_stop(day, plant, index) }
+  every index in 0..day.chillers.size { may_stop(day, day.demand.size, plant, index) }
 }
 
 fn choices(day: Day, hour: Int, plant: Plant) -> List<List<Int>> {
   var all: List<List<Int>> = [[]]
   for index, chiller in day.chillers {
     var outputs = List<Int>()
-    if may_stop(day, plant, index) { outputs.push(0) }
+    if may_stop(day, hour, plant, index) { outputs.push(0) }
     if not chiller.down_hours.has(hour) {
       for output in chiller.min_output..=chiller.capacity { outputs.push(output) }
     }

@@ -124,11 +124,13 @@ fn can_follow(day: Day, chiller: Chiller, outputs: [Int]) -> Bool {
   require outputs.size == day.hours()
   claim result == rules.is_run_properly(day, chiller, outputs)
 
+  if outputs[..day.hours_owed(chiller)].has(0) { return false }
   for at, output in outputs {
     if output == 0 { continue }
     if output < chiller.min_output or output > chiller.capacity { return false }
     if chiller.down_hours.has(at) { return false }
-    if at == 0 or outputs[at - 1] == 0 {
+    was_running = if at == 0 { chiller.running_hours > 0 } else { outputs[at - 1] != 0 }
+    if not was_running {
       end = day.run_end(chiller, at)
       if end > outputs.size or outputs[at..end].has(0) { return false }
     }

@@ -1,6 +1,6 @@
 import ./day { Tank }
 
-fn four_hours(down_hours: [Int] = []) -> Day {
+fn four_hours(down_hours: [Int] = [], running_hours: Int = 0) -> Day {
   Day {
     demand: [1, 0, 9, 4],
     prices: [10, -1, 40, 40],
@@ -13,6 +13,7 @@ fn four_hours(down_hours: [Int] = []) -> Day {
         wh_per_unit: 100,
         min_run_hours: 2,
         down_hours,
+        running_hours,
       },
     ],
   }
@@ -43,6 +44,17 @@ test "an open end excuses only a run that reaches the last hour" {
   day = Day { ..four_hours(), open_end: true }
   expect settle(day, making([0, 0, 0, 2])).cost == 8000
   expect settle(day, making(each([2, 0, 0, 2], [0, 0, 2, 0]))) fails :chiller_misused(0)
+}
+
+test "a run from before the day has to make up its minimum, and no more" {
+  expect settle(four_hours(running_hours: 1), making([0, 0, 2, 2])) fails :chiller_misused(0)
+  expect settle(four_hours(running_hours: each(1, 2)), making([2, 0, 0, 0])).cost == 2000
+}
+
+test "after a breakdown, a chiller that was running needs a whole new run" {
+  day = four_hours([0], running_hours: 1)
+  expect settle(day, making([0, 2, 0, 0])) fails :chiller_misused(0)
+  expect settle(day, making([0, 0, 0, 0])).cost == 0
 }
 
 test "a running chiller stays within its range" {

@@ -22,7 +22,7 @@ pub data Done { id: Text, reason: Ending, shortfall: Int, reserve_missing: Int, 
 pub type Ending = optimal | search_limit | deadline | shutdown
 
 pub data Refusal { code: ErrorCode, message: Text }
-pub type ErrorCode = bad_call | too_long | busy
+pub type ErrorCode = bad_call | no_plan | too_long | busy
 
 // A misspelled field is refused, since skipping "down_hour" would schedule a broken machine.
 pub fn parse_call(line: [u8]) -> Call {

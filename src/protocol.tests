@@ -30,6 +30,21 @@ expect complaint(`"level":1`, `"level":1,"reserve":-1`)
 expect complaint(`"tank"`, `"open_end":false,"tank"`) == "accepted"
 expect complaint(`"tank"`, `"open_end":1,"tank"`) == `"day.open_end": must be true or false`
 
+expect complaint(`"A"`, `"A","running_hours":100000`) == "accepted"
+
+test "running_hours is from 0 to 100,000" {
+  expect complaint(`"A"`, `"A","running_hours":` + each("-1", "100001"))
+    == `"day.chillers[0].running_hours": must be 0 to 100000`
+}
+
+test "the state of the plant is refused if it has the wrong type" {
+  (value, flaw) =
+    each(("null", "is null"), (`"1"`, "must be"), ("0.5", "must be"), ("[1]", "must be"))
+  (before, field) =
+    each((`"name"`, "running_hours"), (`"level"`, "reserve"), (`"tank"`, "open_end"))
+  expect complaint(before, "\"{field}\":{value},{before}").contains("{field}\": {flaw}")
+}
+
 expect complaint(`"A"`, `"A","min_output":6`)
   == `"day.chillers[0]": min_output can't be more than capacity`
 

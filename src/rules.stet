@@ -49,13 +49,27 @@ spec fn watt_hours(chillers: [Chiller], outputs: [Int]) -> Int {
 // `outputs` is what the chiller makes in each hour of the day.
 pub spec fn is_run_properly(day: Day, chiller: Chiller, outputs: [Int]) -> Bool {
   every at, output in outputs {
-    if output != 0 {
+    if output == 0 {
+      not is_owed(chiller, at)
+    } else {
       chiller.min_output <= output <= chiller.capacity
         and not chiller.down_hours.has(at)
-        and (is_running(outputs, at - 1)
+        and (was_running(chiller, outputs, at)
           or runs_until(outputs, at, earliest_stop(day, chiller, at)))
     }
   }
+}
+
+// Whether a run from before the day still lacks its minimum in this hour, and hasn't broken down.
+pub spec fn is_owed(chiller: Chiller, at: Int) -> Bool {
+  chiller.running_hours > 0
+    and chiller.running_hours + at < chiller.min_run_hours
+    and every down in chiller.down_hours { down > at }
+}
+
+// Whether the chiller is running as this hour begins.
+pub spec fn was_running(chiller: Chiller, outputs: [Int], at: Int) -> Bool {
+  if at == 0 { chiller.running_hours > 0 } else { is_running(outputs, at - 1) }
 }
 
 spec fn is_running(outputs: [Int], at: Int) -> Bool { 0 <= at < outputs.size and outputs[at] != 0 }
@@ -98,6 +112,17 @@ pub spec fn level_after(day: Day, schedule: [[Int]], hours: Int) -> Int {
 
   if not (1 <= hours <= min(schedule.size, day.demand.size)) { return day.tank.level }
   max(level_after(day, schedule, hours - 1) + schedule[hours - 1].sum() - day.demand[hours - 1], 0)
+}
+
+// The owed hours alone, at each chiller's lowest output.
+pub spec fn owed_schedule(day: Day) -> [[Int]] {
+  range_list(0, day.demand.size).map(at => {
+    day.chillers.map(chiller => if is_owed(chiller, at) { Int(chiller.min_output) } else { 0 })
+  })
+}
+
+pub spec fn has_room_for_owed(day: Day) -> Bool {
+  never_overflows(day, owed_schedule(day), day.demand.size)
 }
 
 pub spec fn improves_on(new: Plan, earlier: Plan) -> Bool {

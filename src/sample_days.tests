@@ -1,6 +1,7 @@
 // Days for the planners' tests.
 import random
 import ./day { Chiller, Day, Tank }
+import ./owed
 
 // A day that's small enough to solve by trying everything. It may have no tank or no chillers,
 // prices that tie or are negative, breakdowns, and more demand than the plant can meet.
@@ -63,10 +64,27 @@ pub fn tight_day(seed: u64, is_ongoing: Bool) -> Day {
   if is_ongoing { ongoing(day, edit rng) } else { day }
 }
 
-// The same day in a plant that never stops, so it may have a reserve and an open end.
+// The same day in a plant that never stops, so it may have a reserve, an open end and running
+// chillers. Those are switched off one by one, until the day has a plan.
 fn ongoing(day: Day, edit rng: random.Rng) -> Day {
+  var chillers = with_running_chillers(day, edit rng).chillers
+  for index in 0..chillers.size {
+    if owed.first_overflow(Day { ..day, chillers }) is none { break }
+    chillers[index] = day.chillers[index]
+  }
+
   reserve = one_of(edit rng, [0, day.tank.capacity, rng.below(day.tank.capacity + 1)])
-  Day { ..day, tank: Tank { ..day.tank, reserve }, open_end: rng.below(2) == 0 }
+  Day { ..day, chillers, tank: Tank { ..day.tank, reserve }, open_end: rng.below(2) == 0 }
+}
+
+// The same day, with most of its chillers already running. It may have no plan.
+pub fn with_running_chillers(day: Day, edit rng: random.Rng) -> Day {
+  chillers = day.chillers.map(chiller => Chiller {
+    ..chiller,
+    running_hours: one_of(edit rng, [0, 1, 1 + rng.below(chiller.min_run_hours + 1)]),
+  })
+
+  Day { ..day, chillers }
 }
 
 // The same day in a plant of 32 chillers, of which the new ones are down throughout.

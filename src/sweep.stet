@@ -4,7 +4,7 @@
 part proofs/sweep
 
 import ./day { Chiller, Day }
-import ./duties { Duties, all_off }
+import ./duties { Duties }
 import ./frontier { Candidate, Choice, Frontier }
 import ./outlook { Outlook, within_hour }
 import ./plan { Schedule }
@@ -35,7 +35,7 @@ pub fn Sweep.new(day: Day, resolution: Resolution, to_beat: Score) -> Sweep {
 
   start = Candidate {
     stock: day.tank.level,
-    duties: all_off,
+    duties: Duties.at_start(day),
     score: Score {},
     estimate: Score {},
     choice: Choice { parent: 0, output: 0 },

@@ -2,6 +2,7 @@
 import net
 import server/listener { Connection }
 import ./answer { answer }
+import ./owed
 import ./protocol { Message, Refusal, max_line_size, send }
 
 pub const options: listener.Options = listener.Options {
@@ -35,8 +36,14 @@ pub fn handle_connection(edit connection: Connection) {
 
     // A bad line closes the connection, since the client may be speaking some other protocol.
     call = protocol.parse_call(line) catch refusal { return refuse(edit connection, refusal) }
+    if owed.first_overflow(call.day) is some(hour) { return refuse(edit connection, no_plan(hour)) }
     answer(edit connection, call, read_at)
   }
+}
+
+fn no_plan(hour: Int) -> Refusal {
+  message = "what the running chillers still owe would overflow the tank in hour {hour}"
+  Refusal { code: :no_plan, message }
 }
 
 fn refuse(edit connection: Connection, refusal: Refusal) { send(edit connection, :error(refusal)) }
