@@ -120,6 +120,7 @@ test "a run may cross midnight if the day has an open end" with scenarios {
     day = day_of([0, 0, 5], no_tank)
     crossing = best_plan(open_ended(day))
     expect crossing.produced() == [0, 0, 5] and crossing.score() == Score { cost: 5000 }
+    expect crossing.running_hours == [1]
 
     closed = best_plan(day)
     expect closed.produced() == [0, 0, 0] and closed.score() == Score { shortfall: 5 }
@@ -139,7 +140,7 @@ test "a running chiller makes up its minimum in every plan, and may then stop" w
     day = day_of([2, 2, 2], tank, `,"running_hours":1`)
     owing = best_plan(day)
     expect owing.produced() == [4, 4, 0] and owing.levels() == [8, 10, 8]
-    expect owing.score() == Score { cost: 8000 }
+    expect owing.score() == Score { cost: 8000 } and owing.running_hours == [0]
     expect offers(exchange("a", call_line("now", day, deadline_ms: 0)))[0].plan == owing
 
     free = best_plan(day_of([2, 2, 2], tank, `,"running_hours":3`))
@@ -186,6 +187,7 @@ test "a chiller that owes more hours than the day has runs through the last one"
   with_server(() => {
     plan = best_plan(day_of([0], `"capacity":10,"level":0`, `,"running_hours":1`))
     expect plan.produced() == [4] and plan.score() == Score { cost: 4000 }
+    expect plan.running_hours == [2]
   })
 }
 
@@ -195,7 +197,7 @@ test "a call with no time at all still gets a plan" with scenarios {
     reply = write_bytes("a", call_line("now", day, deadline_ms: 0), 1s)
     expect reply.bytes().utf8_lossy().lines() == [
       `{"type":"plan","id":"now","chillers":["A"],"plan":`
-        + `{"shortfall":2,"reserve_missing":0,"cost":13000,"hours":[`
+        + `{"shortfall":2,"reserve_missing":0,"cost":13000,"running_hours":[2],"hours":[`
         + `{"outputs":[5],"produced":5,"tank_change":0,"tank_level":0,`
         + `"served":5,"shortfall":2,"cost":5000},`
         + `{"outputs":[2],"produced":2,"tank_change":1,"tank_level":1,`

@@ -1,6 +1,6 @@
 // Turns what the chillers make into a full plan. Planners only propose outputs. All the accounting
 // is done here, so a mistake in a planner can't reach an operator.
-import ./day { Chiller, Day }
+import ./day { Chiller, Day, max_running_hours }
 import ./rules
 import ./score { Score }
 
@@ -17,7 +17,13 @@ pub data Hour {
   cost: Int,  // in thousandths of a fils
 }
 
-pub data Plan { shortfall: Int, reserve_missing: Int, cost: Int, hours: List<Hour> }
+pub data Plan {
+  shortfall: Int,
+  reserve_missing: Int,
+  cost: Int,
+  running_hours: List<Int>,  // for each chiller, as the last hour ends
+  hours: List<Hour>,
+}
 
 pub fn Plan.score(self) -> Score {
   Score { shortfall: @shortfall, reserve_missing: @reserve_missing, cost: @cost }
@@ -41,17 +47,19 @@ pub fn settle(day: Day, schedule: Schedule) -> Plan {
   }
 
   hours = settle_hours(day, schedule)
+  var running_hours = List<Int>()
   for index, chiller in day.chillers {
-    prove hours.map(hour => hour.outputs[index]) == rules.column(schedule, index)
-    if not can_follow(day, chiller, hours.map(hour => hour.outputs[index])) {
-      fail Unworkable.chiller_misused(index)
-    }
+    outputs = hours.map(hour => hour.outputs[index])
+    prove outputs == rules.column(schedule, index)
+    if not can_follow(day, chiller, outputs) { fail Unworkable.chiller_misused(index) }
+    running_hours.push(running_hours_after(chiller, outputs))
   }
 
   Plan {
     shortfall: hours.sum(hour => hour.shortfall),
     reserve_missing: max(day.tank.reserve - hours[hours.size - 1].tank_level, 0),
     cost: hours.sum(hour => hour.cost),
+    running_hours,
     hours,
   }
 }
@@ -137,4 +145,17 @@ fn can_follow(day: Day, chiller: Chiller, outputs: [Int]) -> Bool {
   }
 
   true
+}
+
+// How long the chiller has been running once it has made these outputs, as a next call would say
+// it.
+fn running_hours_after(chiller: Chiller, outputs: [Int]) -> Int {
+  claim result == rules.stated_running_hours(chiller, outputs)
+
+  var hours: Int = chiller.running_hours
+  for output in outputs {
+    hours = if output == 0 { 0 } else { hours + 1 }
+  }
+
+  min(hours, max_running_hours)
 }

@@ -57,6 +57,18 @@ test "after a breakdown, a chiller that was running needs a whole new run" {
   expect settle(day, making([0, 0, 0, 0])).cost == 0
 }
 
+test "running hours count from before the day, unless the run was broken, and stop at 100,000" {
+  (before, outputs, after) = each(
+    (0, [2, 2, 0, 0], 0),
+    (7, [2, 0, 2, 2], 2),
+    (7, [2, 2, 2, 2], 11),
+    (99_995, [2, 2, 2, 2], 99_999),
+    (99_997, [2, 2, 2, 2], 100_000),
+  )
+
+  expect settle(four_hours(running_hours: before), making(outputs)).running_hours == [after]
+}
+
 test "a running chiller stays within its range" {
   expect settle(four_hours(), making([0, 0, each(1, 6), 2])) fails :chiller_misused(0)
 }

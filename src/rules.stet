@@ -11,6 +11,10 @@ pub spec fn is_workable(day: Day, plan: Plan) -> Bool {
     and (every index, chiller in day.chillers {
       is_run_properly(day, chiller, outputs_of(plan.hours, index))
     })
+    and plan.running_hours.size == day.chillers.size
+    and (every index, chiller in day.chillers {
+      plan.running_hours[index] == stated_running_hours(chiller, outputs_of(plan.hours, index))
+    })
     and plan.shortfall == plan.hours.sum(hour => hour.shortfall)
     and plan.reserve_missing
       == max(day.tank.reserve - level_before(day, plan.hours, plan.hours.size), 0)
@@ -82,6 +86,18 @@ spec fn runs_until(outputs: [Int], start: Int, end: Int) -> Bool {
 pub spec fn earliest_stop(day: Day, chiller: Chiller, start: Int) -> Int {
   if day.open_end and start + chiller.min_run_hours > day.demand.size { return day.demand.size }
   start + chiller.min_run_hours
+}
+
+// How long the chiller has been running, unbroken, once it has made these outputs.
+pub spec fn run_length(chiller: Chiller, outputs: [Int]) -> Int {
+  claim result >= 0
+
+  last = outputs.last() else return chiller.running_hours
+  if last == 0 { 0 } else { run_length(chiller, outputs[..outputs.size - 1]) + 1 }
+}
+
+pub spec fn stated_running_hours(chiller: Chiller, outputs: [Int]) -> Int {
+  min(run_length(chiller, outputs), 100_000)
 }
 
 // Whether the plant can follow what a planner proposes. `schedule[hour][chiller]` is an output.

@@ -2,7 +2,8 @@ import ./baseline { follow_demand }
 import ./day { Chiller, Tank }
 import ./merit_model
 import ./model
-import ./plan { settle }
+import ./owed
+import ./plan { Plan, settle }
 import ./sample_days { among_broken_chillers, awkward_day, scaled, tight_day, tiny_day }
 
 // Runs a search to its end, or for that many slices, and checks each thing that it finds.
@@ -142,5 +143,53 @@ test "a search of a large, awkward day only finds workable plans, each better th
   for seed in 1000..1040 {
     search = searched(awkward_day(u64(seed), is_ongoing), max_slices: 4)
     expect search.best_conceivable <= search.best
+  }
+}
+
+// Every plan that a call for this day would be sent.
+fn streamed_plans(day: Day) -> List<Plan> {
+  var plans: List<Plan> = [settle(day, follow_demand(day))]
+  var search = Search(day, plans[0].score())
+  while search.progress is :sweeping(_) {
+    if search.advance(day) is some(found) { plans.push(settle(day, found.schedule)) }
+  }
+
+  plans
+}
+
+// The rest of the day, from where following the plan for that many hours leaves the plant.
+fn rest_of(day: Day, plan: Plan, followed: Int) -> Day {
+  var chillers = List<Chiller>()
+  for index, chiller in day.chillers {
+    var running_hours: Int = chiller.running_hours
+    for hour in plan.hours[..followed] {
+      running_hours = if hour.outputs[index] == 0 { 0 } else { running_hours + 1 }
+    }
+
+    down_hours = chiller.down_hours.map(down => down - followed).filter(down => down >= 0)
+    chillers.push(Chiller { ..chiller, running_hours, down_hours })
+  }
+
+  tank = Tank { ..day.tank, level: plan.hours[followed - 1].tank_level }
+  Day { ..day, demand: day.demand[followed..], prices: day.prices[followed..], tank, chillers }
+}
+
+test "replanning after any hour of the best plan cuts no run short, and ends just as well" {
+  set_time_limit(120s)
+  is_ongoing = each(false, true)
+  for seed in 0..1000 {
+    day = tiny_day(u64(seed), is_ongoing)
+    best = streamed_plans(day).last() else panic("there's no plan")
+    for followed in 1..day.hours() {
+      rest = rest_of(day, best, followed)
+      expect owed.first_overflow(rest) is none
+
+      // `settle` refuses a day whose two parts don't join up.
+      joined = streamed_plans(rest).map(plan => {
+        settle(day, (best.hours[..followed] + plan.hours).map(hour => hour.outputs))
+      })
+
+      expect joined.last()?.score() == best.score()
+    }
   }
 }
