@@ -72,6 +72,28 @@ def make_awkward_call(seed, deadline_ms):
     }}
 
 
+def make_ongoing(call):
+    """Gives the call a reserve, running chillers and perhaps an open end. It may have no plan."""
+    rng, day = random.Random(call["id"]), call["day"]
+    day["open_end"] = rng.choice([False, True])
+    day["tank"]["reserve"] = rng.randint(0, day["tank"]["capacity"])
+    for chiller in day["chillers"]:
+        chiller["running_hours"] = rng.choice([0, 0, rng.randint(1, chiller["min_run_hours"]), 100_000])
+    return call
+
+
+def first_overflow(day):
+    """The first hour in which the owed hours alone would overflow the tank, or None."""
+    level, owing = day["tank"]["level"], [c for c in day["chillers"] if c.get("running_hours")]
+    for hour, demand in enumerate(day["demand"]):
+        owing = [c for c in owing
+                 if c["running_hours"] + hour < c["min_run_hours"] and hour not in c["down_hours"]]
+        level = max(level + sum(chiller["min_output"] for chiller in owing) - demand, 0)
+        if level > day["tank"]["capacity"]:
+            return hour
+    return None
+
+
 def audit_plan(day, plan):
     level = day["tank"]["level"]
     assert len(plan["hours"]) == len(day["demand"])
@@ -86,12 +108,23 @@ def audit_plan(day, plan):
     assert plan["reserve_missing"] == max(day["tank"].get("reserve", 0) - level, 0)
     for total in ("cost", "shortfall"):
         assert plan[total] == sum(hour[total] for hour in plan["hours"])
-    for index, chiller in enumerate(day["chillers"]):
-        outputs = [hour["outputs"][index] for hour in plan["hours"]]
-        assert all(chiller["min_output"] <= out <= chiller["capacity"] for out in outputs if out)
-        assert not any(outputs[hour] for hour in chiller["down_hours"])
-        runs = "".join("x" if output else " " for output in outputs).split()
-        assert all(len(run) >= chiller["min_run_hours"] for run in runs)
+    assert plan["running_hours"] == [
+        audit_runs(day, chiller, [hour["outputs"][index] for hour in plan["hours"]])
+        for index, chiller in enumerate(day["chillers"])]
+
+
+def audit_runs(day, chiller, outputs):
+    """Returns the running hours that these outputs leave the chiller with."""
+    down_hours, length = chiller.get("down_hours", []), chiller.get("running_hours", 0)
+    for hour, output in enumerate(outputs):
+        if output:
+            assert chiller["min_output"] <= output <= chiller["capacity"] and hour not in down_hours
+        elif 0 < length < chiller["min_run_hours"]:
+            assert length > hour and hour in down_hours  # It began before the day, and broke down.
+        length = length + 1 if output else 0
+    if 0 < length < chiller["min_run_hours"]:
+        assert length > len(outputs) or day.get("open_end")
+    return min(length, 100_000)
 
 
 def score(totals):
@@ -147,6 +180,14 @@ def a_call_ends_just_before_its_deadline():
     assert 0.079 <= seconds[0] and seconds[4] < 0.100, seconds
 
 
+def largest_plant_reaches_its_reserve():
+    """Its coarse sweeps fall short of the reserve, so the search is left to run to its limit."""
+    call = make_ongoing(make_call(1, 600_000))
+    call["day"]["tank"]["reserve"] = call["day"]["tank"]["capacity"] // 2 + 1
+    plans, _ = Exchange(call).finish().audit()
+    assert plans[0]["reserve_missing"] > 0 and score(plans[-1])[:2] == (0, 0)
+
+
 def largest_numbers_are_exact():
     for price in (100_000, -100_000):
         plans, reason = Exchange({"id": "x" * 100, "deadline_ms": 600_000, "day": {
@@ -167,6 +208,63 @@ def awkward_days_get_workable_plans():
         exchanges = list(pool.map(lambda call: Exchange(call).finish(), calls))
     improved = [exchange for exchange in exchanges if len(exchange.audit()[0]) >= 2]
     assert len(improved) >= len(calls) // 2
+
+
+def ongoing_days_get_workable_plans_unless_they_have_none():
+    calls = [make_ongoing(make_awkward_call(seed, 200)) for seed in range(150)]
+    with ThreadPoolExecutor(3) as pool:
+        exchanges = list(pool.map(lambda call: Exchange(call).finish(), calls))
+    refused = 0
+    for exchange in exchanges:
+        hour = first_overflow(exchange.call["day"])
+        if hour is None:
+            exchange.audit()
+        else:
+            error = json.loads(exchange.received)
+            assert error["code"] == "no_plan" and error["message"].endswith(f"hour {hour}")
+            refused += 1
+    assert 20 <= refused <= 100, refused
+
+
+def example(name):
+    with open(os.path.join(os.path.dirname(__file__), "..", "examples", name)) as file:
+        return {**json.load(file), "deadline_ms": 5000}
+
+
+def the_summer_day_can_begin_and_end_running():
+    call = example("summer.json")
+    plans, _ = Exchange(call).finish().audit()
+    assert score(plans[-1]) == (0, 0, 1_942_278_000)
+    call["day"]["open_end"] = True
+    call["day"]["tank"]["reserve"] = 3000
+    call["day"]["chillers"][3]["running_hours"] = 1
+    plans, _ = Exchange(call).finish().audit()
+    assert all(plan["hours"][0]["outputs"][3] for plan in plans)
+    assert score(plans[-1]) == (0, 0, 1_989_911_000)
+
+
+def each_plan_hands_the_plant_to_the_next_call():
+    """Two days of the largest plant, planned a few hours at a time, and audited as one."""
+    call = make_ongoing(make_call(6, 100))
+    day = {**call["day"], "open_end": True}
+    for chiller in day["chillers"]:
+        chiller["down_hours"] = []
+    chillers, tank, followed = day["chillers"], day["tank"], []
+    for start in range(0, 48, 3):
+        plans, _ = Exchange({**call, "day": {
+            "demand": day["demand"][start:start + 3],
+            "prices": day["prices"][start:start + 3],
+            "tank": tank,
+            "chillers": chillers,
+            "open_end": True,
+        }}).finish().audit()
+        followed += plans[-1]["hours"]
+        tank = {**tank, "level": followed[-1]["tank_level"]}
+        chillers = [{**chiller, "running_hours": hours}
+                    for chiller, hours in zip(chillers, plans[-1]["running_hours"])]
+    for index, chiller in enumerate(day["chillers"]):
+        outputs = [hour["outputs"][index] for hour in followed]
+        assert audit_runs(day, chiller, outputs) == chillers[index]["running_hours"]
 
 
 def a_crowd_of_calls_all_meet_their_deadlines():
@@ -249,8 +347,12 @@ def main():
     with running_server() as server:
         largest_plant_improves_until_its_deadline()
         a_call_ends_just_before_its_deadline()
+        largest_plant_reaches_its_reserve()
         largest_numbers_are_exact()
         awkward_days_get_workable_plans()
+        ongoing_days_get_workable_plans_unless_they_have_none()
+        the_summer_day_can_begin_and_end_running()
+        each_plan_hands_the_plant_to_the_next_call()
         a_crowd_of_calls_all_meet_their_deadlines()
         rude_clients_hold_up_nobody()
         a_shutdown_ends_a_call_with_its_best_plan(server)
