@@ -2,6 +2,7 @@
 // straight from a call, so their ranges are the server's limits. Together they keep any plan's cost
 // within an Int.
 import json { Json }
+import ./rules
 
 pub const max_hours = 48
 pub const max_chillers = 32
@@ -62,6 +63,10 @@ pub fn Day.hours(self) -> Size { @demand.size }
 // For how many of the day's first hours the chiller has to run, to make up the minimum of a run
 // that began earlier. A breakdown ends that run.
 pub fn Day.hours_owed(self, chiller: Chiller) -> Int {
+  proved require every down in chiller.down_hours { 0 <= down < @demand.size }
+  claim 0 <= result <= @demand.size
+  claim every at in 0..@demand.size { (at < result) == rules.is_owed(chiller, at) }
+
   if chiller.running_hours == 0 { return 0 }
   rest = max(chiller.min_run_hours - chiller.running_hours, 0)
   min(rest, chiller.down_hours.min() else @hours())

@@ -8,6 +8,10 @@ const off: u8 = 255
 pub type Duties { owed: [u8; max_chillers] }
 
 pub fn Duties.at_start(day: Day) -> Duties {
+  claim every index, chiller in day.chillers {
+    result.owed_by(index) == if chiller.running_hours > 0 { day.hours_owed(chiller) } else { none }
+  }
+
   var owed = [off; max_chillers]
   for index, chiller in day.chillers {
     if chiller.running_hours > 0 { owed[index] = u8(day.hours_owed(chiller)) }

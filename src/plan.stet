@@ -129,7 +129,7 @@ fn settle_hour(day: Day, at: Int, level: Int, outputs: [Int]) -> Hour {
 
 // Whether the chiller can make these outputs, one for each hour of the day.
 fn can_follow(day: Day, chiller: Chiller, outputs: [Int]) -> Bool {
-  require outputs.size == day.hours()
+  proved require outputs.size == day.hours() and day.chillers.has(chiller)
   claim result == rules.is_run_properly(day, chiller, outputs)
 
   if outputs[..day.hours_owed(chiller)].has(0) { return false }

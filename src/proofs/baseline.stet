@@ -90,7 +90,7 @@ proof fn run_is_proper(
   require is_settled(day, chiller, before, hour)
     and 0 <= hour < end <= before.size
     and before[hour] == 0
-  require end == rules.earliest_stop(day, chiller, hour) or (hour > 0 and before[hour - 1] != 0)
+  require end == rules.earliest_stop(day, chiller, hour) or rules.was_running(chiller, before, hour)
   require every down in chiller.down_hours { not (hour <= down < end) }
   require after.size == before.size and every at in 0..before.size {
     after[at] == before[at] + if hour <= at < end { chiller.min_output } else { 0 }
@@ -105,7 +105,7 @@ proof fn starting_is_sound(day: Day, before: Draft, after: Draft, index: Int, ho
   require is_sound(day, before, hour) and before.schedule[hour][index] == 0
   require is_raised(day, before, after, index, hour, end, day.chillers[index].min_output)
   require end == rules.earliest_stop(day, day.chillers[index], hour)
-    or (hour > 0 and before.schedule[hour - 1][index] != 0)
+    or rules.was_running(day.chillers[index], rules.column(before.schedule, index), hour)
   require every down in day.chillers[index].down_hours { not (hour <= down < end) }
   require every hours in hour + 1..=day.demand.size {
     raised_level(day, before.surplus, hour, end, day.chillers[index].min_output, hours)

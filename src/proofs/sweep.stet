@@ -88,13 +88,15 @@ spec fn is_proper_so_far(
   owed: Int?,
 ) -> Bool {
   0 <= hours <= outputs.size
-    and (owed is none or (hours > 0 and outputs[hours - 1] != 0))
+    and (owed is none or rules.was_running(chiller, outputs, hours))
     and every at, output in outputs {
-      if output != 0 {
+      if output == 0 {
+        not rules.is_owed(chiller, at) or hours <= at < hours + (owed else 0)
+      } else {
         at < hours
           and chiller.min_output <= output <= chiller.capacity
           and not chiller.down_hours.has(at)
-          and ((at > 0 and outputs[at - 1] != 0)
+          and (rules.was_running(chiller, outputs, at)
             or will_last(outputs, at, rules.earliest_stop(day, chiller, at), hours, owed else 0))
       }
     }
