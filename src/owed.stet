@@ -1,7 +1,9 @@
 // What the chillers that are already running have to make, in every plan. It's the least that the
 // plant can make, so a day has a workable plan just if the tank has room for this.
+part proofs/owed
+
 import ./day { Day }
-import ./plan { Schedule }
+import ./plan { Plan, Schedule }
 import ./rules
 
 // Each chiller runs for just the hours that it owes, at its lowest output.
@@ -22,6 +24,12 @@ pub fn first_overflow(day: Day) -> Int? {
   claim if result is some(hour) {
     rules.never_overflows(day, rules.owed_schedule(day), hour)
       and not rules.never_overflows(day, rules.owed_schedule(day), hour + 1)
+  }
+
+  claim every plan: Plan {
+    if rules.is_workable(day, plan) { result is none }
+  } by {
+    if rules.is_workable(day, plan) { workable_plan_leaves_room(day, plan) }
   }
 
   var level: Int = day.tank.level

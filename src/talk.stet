@@ -3,7 +3,9 @@ import net
 import server/listener { Connection }
 import ./answer { answer }
 import ./owed
+import ./plan { Plan }
 import ./protocol { Message, Refusal, max_line_size, send }
+import ./rules
 
 pub const options: listener.Options = listener.Options {
   shutdown_timeout: 4s,
@@ -24,6 +26,14 @@ pub fn handle_connection(edit connection: Connection) {
       and identical(call, parsed)
       and last Clock.monotonic returned now
       and read_at == now
+  }
+
+  // A call is told `no_plan` only if no plan at all is workable for its day.
+  claim before refuse(_, refusal) {
+    if refusal.code is :no_plan {
+      last protocol.parse_call(_) returned call
+        and every plan: Plan { not rules.is_workable(call.day, plan) }
+    }
   }
 
   // So the claims of `answer` cover all that a client is sent, apart from refusals.
