@@ -1,5 +1,7 @@
 // What makes a plan workable. Only claims use these, and they share no function with the code that
 // they judge.
+part proofs/replanning
+
 import ./day { Chiller, Day }
 import ./plan { Hour, Plan }
 
