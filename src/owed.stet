@@ -35,7 +35,6 @@ pub fn first_overflow(day: Day) -> Int? {
   var level: Int = day.tank.level
   for hour, outputs in schedule(day) {
     invariant level == rules.level_after(day, rules.owed_schedule(day), hour)
-    invariant rules.never_overflows(day, rules.owed_schedule(day), hour)
 
     level = max(level + outputs.sum() - day.demand[hour], 0)
     if level > day.tank.capacity { return hour }

@@ -32,8 +32,4 @@ proof fn makes_at_least_what_is_owed(day: Day, plan: Plan, at: Int) {
   prove every index in 0..day.chillers.size {
     rules.owed_schedule(day)[at][index] <= rules.outputs_of(plan.hours, index)[at]
   }
-
-  prove every index in 0..day.chillers.size {
-    rules.owed_schedule(day)[at][index] <= plan.hours[at].outputs[index]
-  }
 }

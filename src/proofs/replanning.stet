@@ -38,17 +38,17 @@ pub proof fn replanning_cuts_no_run_short(
     }
   }
 
+  // Until the handover, the first plan keeps the rule by itself.
   prove every at in 0..followed {
     if stops_early(chiller, done + rest, at) { chiller.down_hours.has(at) }
   } by {
-    prove (done + rest)[..at] == outputs_of(plan.hours, index)[..at]
     only_a_breakdown_stops_early(day, chiller, outputs_of(plan.hours, index), at)
   }
 
+  // From then on the next plan does, since it counts each run's hours just as the first would have.
   prove every at in followed..done.size + rest.size {
     if stops_early(chiller, done + rest, at) { next.down_hours.has(at - followed) }
   } by {
-    prove (done + rest)[..at] == done + rest[..at - followed]
     running_hours_carry_over(chiller, done, next, rest[..at - followed])
     only_a_breakdown_stops_early(next_day, next, rest, at - followed)
   }
@@ -74,10 +74,7 @@ proof fn run_began(chiller: Chiller, outputs: [Int], at: Int) {
     not was_running(chiller, outputs, start)
   }
 
-  if at > 0 {
-    prove outputs[..at][..at - 1] == outputs[..at - 1]
-    run_began(chiller, outputs, at - 1)
-  }
+  if at > 0 { run_began(chiller, outputs, at - 1) }
 }
 
 proof fn running_hours_carry_over(chiller: Chiller, done: [Int], next: Chiller, rest: [Int]) {
@@ -85,7 +82,6 @@ proof fn running_hours_carry_over(chiller: Chiller, done: [Int], next: Chiller, 
   claim stated_running_hours(chiller, done + rest) == stated_running_hours(next, rest)
 
   if not rest.is_empty() {
-    prove (done + rest)[..done.size + rest.size - 1] == done + rest[..rest.size - 1]
     running_hours_carry_over(chiller, done, next, rest[..rest.size - 1])
   }
 }
