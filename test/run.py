@@ -243,6 +243,12 @@ def the_summer_day_can_begin_and_end_running():
     assert score(plans[-1]) == (0, 0, 1_989_911_000)
 
 
+def the_readme_replans_in_mid_day():
+    plans, reason = Exchange(example("replan.json")).finish().audit()
+    assert reason == "optimal" and score(plans[-1]) == (0, 0, 1_330_688_000)
+    assert plans[-1]["running_hours"] == [24, 8, 2, 0]
+
+
 def each_plan_hands_the_plant_to_the_next_call():
     """Two days of the largest plant, planned a few hours at a time, and audited as one."""
     call = make_ongoing(make_call(6, 100))
@@ -352,6 +358,7 @@ def main():
         awkward_days_get_workable_plans()
         ongoing_days_get_workable_plans_unless_they_have_none()
         the_summer_day_can_begin_and_end_running()
+        the_readme_replans_in_mid_day()
         each_plan_hands_the_plant_to_the_next_call()
         a_crowd_of_calls_all_meet_their_deadlines()
         rude_clients_hold_up_nobody()
