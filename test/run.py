@@ -303,6 +303,11 @@ def a_shutdown_ends_a_call_with_its_best_plan(server):
     assert server.wait(10) == 0
 
 
+def cpu_ticks(server):
+    with open(f"/proc/{server.pid}/stat") as file:
+        return sum(map(int, file.read().split()[13:15]))
+
+
 def a_shutdown_interrupts_long_slices(server):
     """The server has one core. So many of this day's plans tie that a slice of its finer sweeps
     takes most of a second, and the other calls' slices wait in line behind it."""
@@ -314,8 +319,15 @@ def a_shutdown_interrupts_long_slices(server):
                       "min_run_hours": run, "down_hours": [10]}
                      for name, wh_per_unit, run in zip("ABCD", [600, 600, 600, 603], [6, 9, 3, 3])],
     }}
+    assert Exchange(call).finish().audit()[1] == "optimal"
+    one_search = cpu_ticks(server)
     exchanges = [Exchange(call) for _ in range(12)]
-    time.sleep(15)
+
+    # However fast the machine is, stop it when it has done half of the 12 searches' work.
+    give_up_at = time.monotonic() + 120
+    while cpu_ticks(server) < (1 + 6) * one_search:
+        assert time.monotonic() < give_up_at
+        time.sleep(0.05)
     stopped_at = time.monotonic()
     server.terminate()
     for exchange in exchanges:
