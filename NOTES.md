@@ -1,12 +1,11 @@
 # Notes
 
 ## Open questions about the spec
-- **Where in a `plan` does `running_hours` go?** A `plan` message also has a field named `plan`. Here
-  it's inside that field, with the totals, as `plan.running_hours`.
-- **Should an open-ended plan leave room in the tank for what it still owes?** Here it needn't, since
-  tomorrow's demand isn't known. So a plan can end with a full tank and a chiller that has just
-  started, and the next call is told `no_plan` if its first hours' demand is too low. Sending some of
-  tomorrow's hours with today's avoids that.
+- **What should `done` say when `min_saving` skipped the best possible plan?** Its totals are then those
+  of a dearer plan, so `optimal` would break rule 7, and sending the skipped plan would ignore
+  `min_saving`. Here it says `search_limit`, which already means that the search is over and a better
+  plan may exist. A reason of its own could also tell you that no plan saves `min_saving`, but clients
+  would have to learn it.
 
 ## Rules that must always hold
 1. Every unit is accounted for: in each hour, what's made, less what the tank gains, is what's
@@ -25,10 +24,16 @@
 8. If I follow a plan for some hours, and then a new one asked for from where that left the plant, no
    minimum run is cut short, unless by a breakdown.
 9. I'm told `no_plan` only when no workable plan exists.
+10. Whatever `min_saving` is, I never miss a plan that serves more demand, or that serves as much and
+    keeps more of the reserve.
+11. The totals in `done` are those of a plan that I have.
 
 ## Other rules
 - A better plan has less shortfall, then less of the reserve missing, then a lower cost. So a
   stream's cost can rise, but only in a plan that gains on one of the first two.
+- A plan whose only gain is a lower cost is sent if it saves at least `min_saving` on the last plan that
+  was sent, and is otherwise skipped. A skipped plan is never sent later, even as the call ends.
+- `min_saving` doesn't change what the search finds, or when. It doesn't end a search early.
 - Demand goes unserved only in an hour that ends with the tank empty. Cold is never held back for a
   later hour's customers, or for the reserve.
 - The reserve is a goal for the end of the last hour. No call is refused for missing it, cold above it
@@ -40,7 +45,10 @@
   from before the day at its first down hour, even hour 0, and nothing more is owed.
 - If the owed hours alone, at each chiller's lowest output, would overflow the tank, the only answer
   is `no_plan`, whatever the deadline. It names the first hour that would overflow.
-- A plan's `running_hours` include those from before the day, and stop counting at 100,000.
+- An open-ended plan needn't leave room in the tank for what it still owes, so the next call may be
+  told `no_plan`.
+- A plan's `running_hours` are beside its totals, as `plan.running_hours`. They include those from
+  before the day, and stop counting at 100,000.
 - New callers don't wait in line: the listener's `queues_new_callers` is off, so that deadlines hold.
 - A full server says `busy`. A connection that's idle between calls keeps its place, for up to 60 s.
   So does one whose client has gone, until a plan can't be sent to it or its search ends.
