@@ -1,4 +1,5 @@
-// Answers one call: a first plan at once, and then each better one that's found in time.
+// Answers one call: a first plan at once, and then each better one that's found in time and is
+// worth sending.
 import tasks
 import server/listener { Connection }
 import ./baseline
@@ -92,6 +93,7 @@ pub fn answer(edit connection: Connection, call: Call, read_at: MonotonicTime) {
   // This is made on the connection's own core, so it never waits in line behind other searches.
   var best = checked_plan(call.day, baseline.follow_demand(call.day))
   send(edit connection, offer(call, best, none))
+  var last_sent = best.score()  // It falls behind `best` when a plan is skipped.
 
   var search: Search? = none
   loop {
@@ -108,8 +110,8 @@ pub fn answer(edit connection: Connection, call: Call, read_at: MonotonicTime) {
     }
 
     time_left = search_time - (Clock.monotonic() - read_at)
-    if ending(search, time_left, listener.is_draining()) is some(reason) {
-      Score { shortfall, reserve_missing, cost } = best.score()
+    if ending(search, last_sent, time_left, listener.is_draining()) is some(reason) {
+      Score { shortfall, reserve_missing, cost } = last_sent
       send(edit connection, :done(Done { id: call.id, reason, shortfall, reserve_missing, cost }))
       if take search is some(unfinished) { Leftovers.add(unfinished.into_choices()) }
       return
@@ -121,17 +123,29 @@ pub fn answer(edit connection: Connection, call: Call, read_at: MonotonicTime) {
       plan = checked_plan(call.day, better.schedule)
       if plan.score() >= best.score() { panic("the search's schedule is no improvement") }
       if plan.score() != better.score { panic("the search misjudged its schedule") }
-      send(edit connection, offer(call, plan, better.tank_step))
+      if is_worth_sending(plan.score(), last_sent, call.min_saving) {
+        send(edit connection, offer(call, plan, better.tank_step))
+        last_sent = plan.score()
+      }
+
       best = plan
     }
   }
 }
 
+// `better` beats `last_sent`, so if it differs in more than its cost, it has gained there.
+fn is_worth_sending(better: Score, last_sent: Score, min_saving: Int) -> Bool {
+  better.shortfall != last_sent.shortfall
+    or better.reserve_missing != last_sent.reserve_missing
+    or last_sent.cost - better.cost >= min_saving
+}
+
 // Why the call should end now, or none if it should go on.
-fn ending(search: Search?, time_left: Duration, is_draining: Bool) -> Ending? {
+fn ending(search: Search?, last_sent: Score, time_left: Duration, is_draining: Bool) -> Ending? {
   match search?.progress {
-    some(:optimal) => :optimal
-    some(:exhausted) => :search_limit
+    // `done` has the last sent plan's totals, which aren't optimal if a cheaper plan was skipped.
+    some(:optimal) if search?.best == last_sent => :optimal
+    some(:optimal | :exhausted) => :search_limit
     some(:sweeping(_)) | none => {
       if time_left <= 0s { :deadline } else if is_draining { :shutdown } else { none }
     }

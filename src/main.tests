@@ -9,7 +9,7 @@ import ./search { Search }
 import ./frontier { Choice }
 import ./leftovers { Leftovers, Pile }
 import ./plan { Plan }
-import ./protocol { Done, Ending, Message, Offer }
+import ./protocol { Call, Done, Ending, Message, Offer }
 import ./score { Score }
 
 // Cheap at night and dear by day, with a tank that can hold most of the day's demand.
@@ -188,6 +188,97 @@ test "a chiller that owes more hours than the day has runs through the last one"
     plan = best_plan(day_of([0], `"capacity":10,"level":0`, `,"running_hours":1`))
     expect plan.produced() == [4] and plan.score() == Score { cost: 4000 }
     expect plan.running_hours == [2]
+  })
+}
+
+const summer: [u8] = embed "../examples/summer.json"
+const replan: [u8] = embed "../examples/replan.json"
+
+// The day of one of the README's calls.
+fn day_in(example: [u8]) -> Text { json.encode(json.decode<Call>(example).day) }
+
+fn call_saving(day: Str, min_saving: Int, deadline_ms: Int = 5000) -> Text {
+  call_line("hot", day, deadline_ms).replace(`"day"`, "\"min_saving\":{min_saving},\"day\"")
+}
+
+// The scores of the plans that a call is sent, and the reason in `done`, which has to repeat the
+// last of them.
+fn outcome(call: Str) -> (List<Score>, Ending) {
+  messages = exchange("a", call)
+  some(:done(done)) = messages.last() else panic("there's no done")
+  expect messages.last() == done_for(messages[messages.size - 2], done.reason)
+  (offers(messages).map(offer => offer.plan.score()), done.reason)
+}
+
+fn costing(costs: [Int]) -> List<Score> { costs.map(cost => Score { cost }) }
+
+const first_of_summer: List<Score> = [Score { shortfall: 3400, cost: 2_065_615_000 }]
+const largest_saving = 1_000_000_000_000
+
+test "a plan that only costs less is sent if it saves at least min_saving" with scenarios {
+  with_server(() => {
+    call = call_saving(day_in(summer), 1_280_000)
+    expect outcome(call) == (first_of_summer + costing([1_943_558_000, 1_942_278_000]), :optimal)
+    expect offers(exchange("a", call)).map(offer => offer.tank_step) == [none, 6400, 100]
+  })
+}
+
+test "nothing is skipped if every plan saves enough" with scenarios {
+  with_server(() => {
+    plain = call_line("hot", day_in(summer))
+    later = costing([1_943_558_000, 1_943_046_000, 1_942_534_000, 1_942_278_000])
+    expect outcome(plain) == (first_of_summer + later, :optimal)
+    for min_saving in [256_000, 0] {
+      expect exchange("a", call_saving(day_in(summer), min_saving)) == exchange("a", plain)
+    }
+  })
+}
+
+test "small savings add up until they're worth a plan" with scenarios {
+  with_server(() => {
+    day = day_in(summer).replace(`"capacity":12000`, `"capacity":12001`)
+    found = costing([1_943_549_860, 1_943_540_760, 1_943_284_760, 1_942_660_120, 1_942_332_440])
+    expect outcome(call_line("hot", day)) == (first_of_summer + found, :search_limit)
+    expect outcome(call_saving(day, 800_000))
+      == (first_of_summer + [found[0], found[3]], :search_limit)
+  })
+}
+
+test "min_saving doesn't skip a plan that serves more" with scenarios {
+  with_server(() => {
+    first = Score { shortfall: 4900, reserve_missing: 3000, cost: 1_281_795_000 }
+    expect outcome(call_saving(day_in(replan), 1_200_000))
+      == ([first, Score { cost: 1_331_968_000 }, Score { cost: 1_330_688_000 }], :optimal)
+  })
+}
+
+test "min_saving doesn't skip a plan that keeps more of the reserve" with scenarios {
+  with_server(() => {
+    day = day_of([4, 4, 4], `"capacity":10,"level":0,"reserve":7`, prices: [10, 30, 20])
+    expect outcome(call_saving(day, largest_saving))
+      == ([Score { reserve_missing: 7, cost: 24_000 }, Score { cost: 32_000 }], :optimal)
+  })
+}
+
+test "a saving counts the same when costs are below 0" with scenarios {
+  with_server(() => {
+    day = day_of([4, 4, 4], `"capacity":10,"level":0`, prices: [-10, -10, -10])
+    expect outcome(call_saving(day, 10_000)) == (costing([-12_000, -22_000]), :optimal)
+    expect outcome(call_saving(day, 10_001)) == (costing([-12_000]), :search_limit)
+  })
+}
+
+test "the first plan is sent whatever min_saving is" with scenarios {
+  with_server(() => {
+    expect outcome(call_saving(day_in(summer), largest_saving, deadline_ms: 0))
+      == (first_of_summer, :deadline)
+  })
+}
+
+test "a plan isn't called optimal if a cheaper one was skipped" with scenarios {
+  with_server(() => {
+    expect outcome(call_saving(day_in(summer), 1_280_001))
+      == (first_of_summer + costing([1_943_558_000]), :search_limit)
   })
 }
 

@@ -7,8 +7,9 @@ import ./plan { Plan }
 pub const max_line_size = 64 << 10
 
 pub type DeadlineMs = Int where 0 <= it <= 600_000
+pub type Saving = Int where 0 <= it <= 1_000_000_000_000  // in the unit of a plan's cost
 
-pub data Call is Json { id: Name, deadline_ms: DeadlineMs, day: Day }
+pub data Call is Json { id: Name, deadline_ms: DeadlineMs, min_saving: Saving = 0, day: Day }
 
 pub type Message = plan(Offer) | done(Done) | error(Refusal)
 pub Message is Json { tag = :member("type") }
@@ -17,7 +18,7 @@ pub Message is Json { tag = :member("type") }
 // plan was found, which a call's first plan doesn't have.
 pub data Offer { id: Text, tank_step: Int?, chillers: List<Text>, plan: Plan }
 
-// The totals repeat those of the call's last plan.
+// The totals repeat those of the last plan that was sent.
 pub data Done { id: Text, reason: Ending, shortfall: Int, reserve_missing: Int, cost: Int }
 pub type Ending = optimal | search_limit | deadline | shutdown
 

@@ -18,6 +18,24 @@ expect complaint("[0,4]", "[]") == `"day": demand must cover 1 to 48 hours`
 expect complaint("[20,40]", "[20]") == `"day": prices and demand must cover the same hours`
 expect complaint("[20,40]", "[-20,0]") == "accepted"
 expect complaint("500", "600001") == `"deadline_ms": must be 0 to 600000`
+
+expect parse_call(call).min_saving == 0
+expect complaint(`"day"`, `"min_saving":1000000000000,"day"`) == "accepted"
+
+expect complaint(`"tank"`, `"min_saving":5,"tank"`)
+  == `"day.min_saving": line 1: the name at column 70 isn't allowed here`
+
+test "min_saving is a whole number from 0 to 1,000,000,000,000" {
+  (value, flaw) = each(
+    ("-1", "must be 0 to 1000000000000"),
+    ("1000000000001", "must be 0 to 1000000000000"),
+    ("0.5", "must be a whole number"),
+    (`"5"`, "must be a whole number"),
+    ("null", "is null"),
+  )
+  expect complaint(`"day"`, "\"min_saving\":{value},\"day\"").starts_with("\"min_saving\": {flaw}")
+}
+
 expect complaint(`"level":1`, `"level":7`) == `"day.tank": level can't be more than capacity`
 expect complaint(`"level":1`, `"level":1,"reserve":6`) == "accepted"
 
