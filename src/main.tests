@@ -10,6 +10,7 @@ import ./frontier { Choice }
 import ./leftovers { Leftovers, Pile }
 import ./plan { Plan }
 import ./protocol { Call, Done, Ending, Message, Offer }
+import ./sample_days { tiny_day }
 import ./score { Score }
 
 // Cheap at night and dear by day, with a tank that can hold most of the day's demand.
@@ -282,6 +283,41 @@ test "a plan isn't called optimal if a cheaper one was skipped" with scenarios {
   })
 }
 
+// What the ticket's rules leave of the messages that a call gets with no `min_saving`.
+fn thinned(messages: [Message], min_saving: Int) -> List<Message> {
+  found = offers(messages)
+  var kept: List<Offer> = [found[0]]
+  for offer in found[1..] {
+    (new, sent) = (offer.plan, kept[kept.size - 1].plan)
+    gains = (new.shortfall, new.reserve_missing) < (sent.shortfall, sent.reserve_missing)
+    if gains or new.cost + min_saving <= sent.cost { kept.push(offer) }
+  }
+
+  some(:done(done)) = messages.last() else panic("there's no done")
+  is_beaten = done.reason is :optimal and kept.last() != found.last()
+  plans = kept.map(offer => Message.plan(offer))
+  plans + [done_for(plans[plans.size - 1], if is_beaten { :search_limit } else { done.reason })]
+}
+
+test "min_saving only leaves plans out, on days with shortfalls, reserves and prices below 0"
+    with scenarios {
+  set_time_limit(120s)
+  with_server(() => {
+    var skipped = 0
+    for seed in 0..400 {
+      day = json.encode(tiny_day(u64(seed), is_ongoing: true))
+      all = exchange("a", call_line("hot", day))
+      for min_saving in [1, 5, 20, largest_saving] {
+        fewer = exchange("a", call_saving(day, min_saving))
+        expect fewer == thinned(all, min_saving)
+        skipped += all.size - fewer.size
+      }
+    }
+
+    expect skipped >= 100
+  })
+}
+
 test "a call with no time at all still gets a plan" with scenarios {
   with_server(() => {
     day = small_day.replace("[0,0,4,4]", "[7,1]").replace("[10,10,40,40]", "[10,40]")
@@ -451,6 +487,29 @@ test "calls that overlap each end at their own time, with their last plan and th
     }
 
     expect is_about(ends[0].1, 230ms) and is_about(ends[1].1, 430ms) and ends[2].1 < 2s
+  })
+}
+
+test "calls that overlap each skip by their own min_saving, and end on a plan that they have"
+    with scenarios, Helpers = SlowHelpers { slice_time: 100ms } {
+  savings = [0, 1_000_000, largest_saving]
+  reason = each(Ending.deadline, Ending.shutdown)
+  deadline_ms = if reason is :deadline { 670 } else { 5000 }
+  with_server(() => {
+    sim.set_max_delay(0s)
+    (streams, _) = tasks.all(
+      () => tasks.map_index(3, i => {
+        exchange("client-{i}", call_saving(day_in(summer), savings[i], deadline_ms))
+      }),
+      () => {
+        wait(650ms)
+        if reason is :shutdown { send_sigterm() }
+      },
+    )
+
+    expect streams[0].last() == done_for(streams[0][streams[0].size - 2], reason)
+    expect streams[0].size > streams[1].size > streams[2].size
+    for i, messages in streams { expect messages == thinned(streams[0], savings[i]) }
   })
 }
 

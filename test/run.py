@@ -131,6 +131,11 @@ def score(totals):
     return totals["shortfall"], totals["reserve_missing"], totals["cost"]
 
 
+def is_worth_sending(call, plan, last_sent):
+    return (score(plan)[:2] < score(last_sent)[:2]
+            or last_sent["cost"] - plan["cost"] >= call.get("min_saving", 0))
+
+
 class Exchange:
     """One call, on a connection of its own."""
 
@@ -159,6 +164,7 @@ class Exchange:
             audit_plan(self.call["day"], plan)
         scores = [score(plan) for plan in plans]
         assert all(later < earlier for earlier, later in zip(scores, scores[1:]))
+        assert all(is_worth_sending(self.call, later, earlier) for earlier, later in zip(plans, plans[1:]))
         assert scores[-1] == score(done)
         steps = [message["tank_step"] for message in messages[1:]]
         assert steps == sorted(steps, reverse=True)
@@ -247,6 +253,23 @@ def the_readme_replans_in_mid_day():
     plans, reason = Exchange(example("replan.json")).finish().audit()
     assert reason == "optimal" and score(plans[-1]) == (0, 0, 1_330_688_000)
     assert plans[-1]["running_hours"] == [24, 8, 2, 0]
+
+
+def min_saving_only_leaves_plans_out():
+    """These days are short enough for their searches to finish, so each finds the same every time."""
+    calls = [make_ongoing(make_call(seed, 600_000, hours=2)) for seed in range(8)]
+    skipped = 0
+    for call in calls + [example("summer.json"), example("replan.json")]:
+        found, reason = Exchange(call).finish().audit()
+        for min_saving in (1_000_000, 10**9, 10**12):
+            saving_call, kept = {**call, "min_saving": min_saving}, found[:1]
+            for plan in found[1:]:
+                if is_worth_sending(saving_call, plan, kept[-1]):
+                    kept.append(plan)
+            expected = kept, reason if kept[-1] == found[-1] else "search_limit"
+            assert Exchange(saving_call).finish().audit() == expected
+            skipped += len(found) - len(kept)
+    assert skipped >= 20, skipped
 
 
 def each_plan_hands_the_plant_to_the_next_call():
@@ -371,6 +394,7 @@ def main():
         ongoing_days_get_workable_plans_unless_they_have_none()
         the_summer_day_can_begin_and_end_running()
         the_readme_replans_in_mid_day()
+        min_saving_only_leaves_plans_out()
         each_plan_hands_the_plant_to_the_next_call()
         a_crowd_of_calls_all_meet_their_deadlines()
         rude_clients_hold_up_nobody()
