@@ -37,6 +37,32 @@ pub fn answer(edit connection: Connection, call: Call, read_at: MonotonicTime) {
     }
   }
 
+  // If its only gain is a lower cost, it saves at least `min_saving`.
+  claim before send(_, message) {
+    every send(_, earlier) returned _ {
+      if message is :plan(new) and earlier is :plan(sent) {
+        rules.gains_cooling(new.plan.score(), sent.plan)
+          or rules.saves_enough(new.plan.score(), sent.plan, call.min_saving)
+      }
+    }
+  }
+
+  // Before the search goes on, the client has been sent whatever it found that's worth a plan.
+  claim before run_slice(_, _, _, _) {
+    last send(_, message) returned _
+      and message is :plan(sent)
+      and every run_slice returned slice { has_no_news(slice, sent.plan, call.min_saving) }
+  }
+
+  // The same holds as the call ends.
+  claim before send(_, message) {
+    if message is :done(_) {
+      last send(_, earlier) returned _
+        and earlier is :plan(sent)
+        and every run_slice returned slice { has_no_news(slice, sent.plan, call.min_saving) }
+    }
+  }
+
   // The first plan never waits for a search.
   claim before Helpers.advance(_, _, _) { send returned _ }
 
@@ -58,7 +84,7 @@ pub fn answer(edit connection: Connection, call: Call, read_at: MonotonicTime) {
     message is not :error(_) and every send(_, earlier) returned _ { earlier is :plan(_) }
   }
 
-  // Its reason is the true one.
+  // Its reason is the true one. A search whose best possible plan was skipped is at its limit.
   claim before send(_, message) {
     if message is :done(done) {
       match done.reason {
@@ -69,7 +95,10 @@ pub fn answer(edit connection: Connection, call: Call, read_at: MonotonicTime) {
             reserve_missing: done.reserve_missing,
             cost: done.cost,
           }
-        :search_limit => last run_slice returned some(slice) and slice.search.progress is :exhausted
+        :search_limit => last run_slice returned some(slice)
+          and (slice.search.progress is :exhausted
+            or (slice.search.progress is :optimal
+              and 0 < done.cost - slice.search.best.cost < call.min_saving))
         :deadline =>
           last Clock.monotonic returned now and now - read_at >= rules.search_time(call.deadline_ms)
         :shutdown => last listener.is_draining returned true
@@ -98,7 +127,19 @@ pub fn answer(edit connection: Connection, call: Call, read_at: MonotonicTime) {
   var search: Search? = none
   loop {
     invariant every send(_, earlier) returned _ {
-      earlier is :plan(sent) and sent.plan.score() >= best.score()
+      earlier is :plan(sent) and sent.plan.score() >= last_sent
+    }
+
+    invariant last send(_, message) returned _
+      and message is :plan(sent)
+      and sent.plan.score() == last_sent
+
+    invariant best.shortfall == last_sent.shortfall
+      and best.reserve_missing == last_sent.reserve_missing
+      and (best.cost == last_sent.cost or 0 < last_sent.cost - best.cost < call.min_saving)
+
+    invariant every run_slice returned slice {
+      if slice?.found is some(found) { found.score >= best.score() }
     }
 
     invariant if search is some(current) {
@@ -138,6 +179,13 @@ fn is_worth_sending(better: Score, last_sent: Score, min_saving: Int) -> Bool {
   better.shortfall != last_sent.shortfall
     or better.reserve_missing != last_sent.reserve_missing
     or last_sent.cost - better.cost >= min_saving
+}
+
+// Whether someone who has this plan needn't hear of what the slice found.
+spec fn has_no_news(slice: Slice?, sent: Plan, min_saving: Int) -> Bool {
+  found = slice?.found else return true
+  not rules.gains_cooling(found.score, sent)
+    and not rules.saves_enough(found.score, sent, min_saving)
 }
 
 // Why the call should end now, or none if it should go on.

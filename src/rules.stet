@@ -4,6 +4,7 @@ part proofs/replanning
 
 import ./day { Chiller, Day }
 import ./plan { Hour, Plan }
+import ./score { Score }
 
 pub spec fn is_workable(day: Day, plan: Plan) -> Bool {
   plan.hours.size == day.demand.size
@@ -149,6 +150,20 @@ pub spec fn improves_on(new: Plan, earlier: Plan) -> Bool {
     and (new.shortfall < earlier.shortfall
       or new.reserve_missing < earlier.reserve_missing
       or new.cost < earlier.cost)
+}
+
+// Whether it serves more demand, or serves as much and keeps more of the reserve.
+pub spec fn gains_cooling(new: Score, sent: Plan) -> Bool {
+  new.shortfall < sent.shortfall
+    or (new.shortfall == sent.shortfall and new.reserve_missing < sent.reserve_missing)
+}
+
+// Whether it does as well on demand and the reserve, and is cheaper by at least `min_saving`.
+pub spec fn saves_enough(new: Score, sent: Plan, min_saving: Int) -> Bool {
+  new.shortfall == sent.shortfall
+    and new.reserve_missing == sent.reserve_missing
+    and new.cost < sent.cost
+    and new.cost + min_saving <= sent.cost
 }
 
 pub spec fn names_columns(day: Day, names: [Text]) -> Bool {
