@@ -174,6 +174,31 @@ test "owed hours that would overflow the tank get only no_plan, whatever the dea
   })
 }
 
+// The day after a plan's first three hours, with a demand that's below the chiller's lowest output.
+fn mild_day_after(plan: Plan) -> Text {
+  running_hours = plan.produced()[..3].count(output => output > 0)
+  tank = "\"capacity\":10,\"level\":{plan.levels()[2]}"
+  day_of([2, 2, 2], tank, ",\"running_hours\":{running_hours}")
+}
+
+test "a full reserve can leave tomorrow with no plan, unless the README's advice is followed"
+    with scenarios {
+  tank = `"capacity":10,"level":4,"reserve":10`
+  prices = [30, 30, 10, 10, 10, 10]
+  today = day_of([2, 2, 2], tank, prices: prices)
+  with_server(() => {
+    full = best_plan(open_ended(today))
+    expect full.levels() == [2, 4, 10] and full.running_hours == [2]
+    expect write_bytes("b", call_line("mild", mild_day_after(full)), 1s).bytes().contains("no_plan")
+
+    lower = open_ended(today.replace(`"reserve":10`, `"reserve":2`))
+    longer = open_ended(day_of([2; 6], tank, prices: prices))
+    for day in [lower, longer, today] {
+      expect best_plan(mild_day_after(best_plan(day))).shortfall == 0
+    }
+  })
+}
+
 test "a breakdown ends what a running chiller owes" with scenarios {
   with_server(() => {
     soon = best_plan(day_of([2, 2, 2], small_tank, `,"running_hours":1,"down_hours":[1]`))
