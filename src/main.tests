@@ -3,7 +3,7 @@ import json
 import sim
 import tasks
 import server/scenarios { checkpoint, send_sigterm, wait, write_bytes, write_bytes_until }
-import ./day { Day }
+import ./day { Chiller, Day, Tank }
 import ./helpers { Helpers, next_slice }
 import ./search { Search }
 import ./frontier { Choice }
@@ -340,6 +340,37 @@ test "min_saving only leaves plans out, on days with shortfalls, reserves and pr
     }
 
     expect skipped >= 100
+  })
+}
+
+fn summer_day() -> Day { json.decode<Call>(summer).day }
+
+// The summer day, 7 units busier and with no tank. One of its four chillers is down at 16:00.
+fn four_alike(broken: Int) -> Text {
+  chillers = List.filled_by(4, index => Chiller {
+    name: "C{index}",
+    capacity: 3200,
+    min_output: 625,
+    wh_per_unit: 600,
+    min_run_hours: 8,
+    down_hours: if index == broken { [16] } else { [] },
+  })
+
+  day = summer_day()
+  tank = Tank { capacity: 0, level: 0 }
+  json.encode(Day { ..day, demand: day.demand.map(demand => demand + 7), tank, chillers })
+}
+
+test "nobody goes short while a running chiller could make more, in any plan" with scenarios {
+  day = four_alike(broken: each(3, 0))
+  with_server(() => {
+    for offer in offers(exchange("a", call_line("alike", day))) {
+      for hour in offer.plan.hours {
+        expect hour.shortfall == 0 or hour.outputs.all(output => output is 0 | 3200)
+      }
+    }
+
+    expect best_plan(day).score() == Score { cost: 2_071_833_000 }
   })
 }
 
