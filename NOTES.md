@@ -27,6 +27,7 @@
 10. Whatever `min_saving` is, I never miss a plan that serves more demand, or that serves as much and
     keeps more of the reserve.
 11. The totals in `done` are those of a plan that I have.
+12. In every plan that I'm sent, nobody goes short in an hour in which a running chiller could make more.
 
 ## Other rules
 - A better plan has less shortfall, then less of the reserve missing, then a lower cost. So a

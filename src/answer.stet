@@ -30,7 +30,12 @@ pub fn answer(edit connection: Connection, call: Call, read_at: MonotonicTime) {
     }
   }
 
-  // It improves on every plan that was sent before it.
+  // In none of them does anybody go short while a running chiller could make more.
+  claim before send(_, message) {
+    if message is :plan(offer) { rules.spares_nothing_when_short(call.day, offer.plan) }
+  }
+
+  // Each improves on every plan that was sent before it.
   claim before send(_, message) {
     every send(_, earlier) returned _ {
       if message is :plan(new) and earlier is :plan(sent) { rules.improves_on(new.plan, sent.plan) }

@@ -53,6 +53,16 @@ spec fn watt_hours(chillers: [Chiller], outputs: [Int]) -> Int {
     .sum(index => chillers[index].wh_per_unit * (outputs.get(index) else 0))
 }
 
+// Whether every hour that has a shortfall has each running chiller at its capacity.
+pub spec fn spares_nothing_when_short(day: Day, plan: Plan) -> Bool {
+  every hour in plan.hours { hour.shortfall == 0 or is_flat_out(day, hour.outputs) }
+}
+
+pub spec fn is_flat_out(day: Day, outputs: [Int]) -> Bool {
+  outputs.size == day.chillers.size
+    and every index, output in outputs { output == 0 or output == day.chillers[index].capacity }
+}
+
 // `outputs` is what the chiller makes in each hour of the day.
 pub spec fn is_run_properly(day: Day, chiller: Chiller, outputs: [Int]) -> Bool {
   every at, output in outputs {

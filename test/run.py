@@ -103,6 +103,8 @@ def audit_plan(day, plan):
         assert sum(hour["outputs"]) == hour["produced"] == hour["served"] + hour["tank_change"]
         assert 0 <= hour["served"] <= demand == hour["served"] + hour["shortfall"]
         assert hour["shortfall"] == 0 or level == 0
+        assert hour["shortfall"] == 0 or all(output in (0, chiller["capacity"])
+                                             for output, chiller in zip(hour["outputs"], day["chillers"]))
         assert hour["cost"] == sum(price * output * chiller["wh_per_unit"]
                                    for output, chiller in zip(hour["outputs"], day["chillers"]))
     assert plan["reserve_missing"] == max(day["tank"].get("reserve", 0) - level, 0)
