@@ -10,7 +10,7 @@ import ./rules
 
 pub fn follow_demand(day: Day) -> Schedule {
   proved require rules.has_room_for_owed(day)
-  claim rules.is_feasible(day, result)
+  claim rules.is_feasible(day, result) and rules.runs_flat_out_when_short(day, result)
 
   by_efficiency = List
     .filled_by(day.chillers.size, index => index)
@@ -22,9 +22,13 @@ pub fn follow_demand(day: Day) -> Schedule {
   var level: Int = day.tank.level
   for hour in 0..day.hours() {
     invariant is_sound(day, draft, hour) and level == rules.level_after(day, draft.schedule, hour)
+    invariant spares_nothing_before(day, draft.schedule, hour)
 
-    for index in by_efficiency {
+    for at, index in by_efficiency {
       invariant is_sound(day, draft, hour) and level == rules.level_after(day, draft.schedule, hour)
+      invariant spares_nothing_before(day, draft.schedule, hour)
+      invariant level + draft.surplus[hour] >= 0
+        or every called in by_efficiency[..at] { is_off_or_full(day, draft.schedule[hour], called) }
 
       if level + draft.surplus[hour] < 0 { draft.call_on(day, index, hour, level) }
     }
@@ -42,6 +46,14 @@ type Draft { schedule: Schedule, surplus: List<Int> }
 fn Draft.call_on(edit self, day: Day, index: Int, hour: Int, level: Int) {
   proved require is_sound(day, self, hour) and level == rules.level_after(day, @schedule, hour)
   claim is_sound(day, self, hour) and level == rules.level_after(day, @schedule, hour)
+  claim if spares_nothing_before(day, old @schedule, hour) {
+    spares_nothing_before(day, @schedule, hour)
+  }
+
+  claim level + @surplus[hour] >= 0 or is_off_or_full(day, @schedule[hour], index)
+  claim every other in 0..day.chillers.size {
+    other == index or @schedule[hour][other] == (old @schedule)[hour][other]
+  }
 
   chiller = day.chillers[index]
   if @schedule[hour][index] == 0 {
@@ -58,6 +70,9 @@ fn Draft.call_on(edit self, day: Day, index: Int, hour: Int, level: Int) {
   extra = min(missing, chiller.capacity - @schedule[hour][index])
   @add(day, index, hour, hour + 1, extra)
   proof topping_up_is_sound(day, running, self, index, hour, extra)
+  prove every hours in 0..=hour {
+    rules.level_after(day, @schedule, hours) == rules.level_after(day, old @schedule, hours)
+  }
 }
 
 // Has a chiller make `extra` more in each hour of `start..end`.

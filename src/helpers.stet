@@ -2,7 +2,6 @@
 // deadlines needs helpers that it can slow down.
 import cores
 import ./day { Day }
-import ./rules
 import ./score { Score }
 import ./search { Search }
 import ./sweep { Found }
@@ -12,9 +11,9 @@ pub data Slice { search: Search, found: Found? }
 // Its search knows its best score. If the one before it kept this day's rules, so does all of this.
 pub spec fn Slice.comes_after(self, day: Day, before: Search?, to_beat: Score) -> Bool {
   was_sound = if before is some(earlier) { earlier.is_for(day) } else { true }
-  is_feasible = if @found is some(found) { rules.is_feasible(day, found.schedule) } else { true }
+  is_usable = if @found is some(found) { found.is_for(day) } else { true }
   @search.best == (@found?.score else before?.best else to_beat)
-    and (not was_sound or (@search.is_for(day) and is_feasible))
+    and (not was_sound or (@search.is_for(day) and is_usable))
 }
 
 pub port Helpers {

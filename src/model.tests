@@ -8,9 +8,19 @@ data Plant { level: Int, run_lengths: List<Int> }
 pub fn best_score(day: Day) -> Score { scores(day).min() else panic("the day has no plan") }
 pub fn has_plan(day: Day) -> Bool { not scores(day).is_empty() }
 
+// Whether each chiller runs in each hour, as `runs[hour][chiller]`.
+pub type Runs = List<List<Bool>>
+
+pub fn runs_in(schedule: [List<Int>]) -> Runs {
+  schedule.map(outputs => outputs.map(output => output > 0))
+}
+
+// The best score of a plan with just these runs, or none if no such plan is workable.
+pub fn best_score_with(day: Day, runs: Runs) -> Score? { scores(day, runs).min() }
+
 // Tries every output of every chiller and every amount served, in every hour. Returns the best
 // score for each way that the plant can be left.
-fn scores(day: Day) -> List<Score> {
+fn scores(day: Day, only: Runs? = none) -> List<Score> {
   lengths_at_start =
     day.chillers.map(chiller => min(Int(chiller.running_hours), chiller.min_run_hours))
   var best = Map<Plant, (Int, Int)>()
@@ -19,6 +29,7 @@ fn scores(day: Day) -> List<Score> {
     var next = Map<Plant, (Int, Int)>()
     for plant, (shortfall, cost) in best {
       for outputs in choices(day, hour, plant) {
+        if only is some(runs) and outputs.map(output => output > 0) != runs[hour] { continue }
         var bill = cost, run_lengths = List<Int>()
         for index, chiller in day.chillers {
           bill += outputs[index] * chiller.wh_per_unit * day.prices[hour]

@@ -29,6 +29,17 @@ pub fn Plan.score(self) -> Score {
   Score { shortfall: @shortfall, reserve_missing: @reserve_missing, cost: @cost }
 }
 
+pub fn Plan.spares_nothing_when_short(self, day: Day) -> Bool {
+  proved require rules.is_workable(day, self)
+  claim result == rules.spares_nothing_when_short(day, self)
+
+  @hours.all(
+    hour => hour.shortfall == 0 or every index, output in hour.outputs {
+      output == 0 or output == day.chillers[index].capacity
+    }
+  )
+}
+
 pub type Unworkable = wrong_size | tank_overflows(hour: Int) | chiller_misused(index: Int)
 
 pub fn settle(day: Day, schedule: Schedule) -> Plan {
@@ -36,10 +47,12 @@ pub fn settle(day: Day, schedule: Schedule) -> Plan {
 
   // It keeps to the schedule, and only refuses one that the plant can't follow.
   claim if succeeds {
-    every at, hour in result.hours { hour.outputs == schedule[at] }
+    every at, hour in result.hours {
+      hour.outputs == schedule[at] and hour.shortfall == rules.shortfall_in(day, schedule, at)
+    }
   }
 
-  claim if fails { not rules.is_feasible(day, schedule) }
+  claim succeeds == rules.is_feasible(day, schedule)
 
   // Nobody goes without cooling while there's cold in the tank.
   claim if succeeds {
@@ -77,12 +90,13 @@ fn settle_hours(day: Day, schedule: Schedule) -> List<Hour> {
   }
 
   claim if succeeds {
-    schedule.size == result.size and every at, hour in result { hour.outputs == schedule[at] }
+    schedule.size == result.size and every at, hour in result {
+      hour.outputs == schedule[at] and hour.shortfall == rules.shortfall_in(day, schedule, at)
+    }
   }
 
-  claim if fails {
-    not (rules.has_shape(day, schedule) and rules.never_overflows(day, schedule, day.demand.size))
-  }
+  claim succeeds
+    == (rules.has_shape(day, schedule) and rules.never_overflows(day, schedule, day.demand.size))
 
   if schedule.size != day.hours() { fail Unworkable.wrong_size }
   var hours = List<Hour>()

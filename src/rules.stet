@@ -143,6 +143,18 @@ pub spec fn level_after(day: Day, schedule: [[Int]], hours: Int) -> Int {
   max(level_after(day, schedule, hours - 1) + schedule[hours - 1].sum() - day.demand[hours - 1], 0)
 }
 
+// What goes unserved in this hour, if all the demand that can be served is.
+pub spec fn shortfall_in(day: Day, schedule: [[Int]], hour: Int) -> Int {
+  if not (0 <= hour < min(schedule.size, day.demand.size)) { return 0 }
+  max(day.demand[hour] - level_after(day, schedule, hour) - schedule[hour].sum(), 0)
+}
+
+pub spec fn runs_flat_out_when_short(day: Day, schedule: [[Int]]) -> Bool {
+  every hour, outputs in schedule {
+    shortfall_in(day, schedule, hour) == 0 or is_flat_out(day, outputs)
+  }
+}
+
 // The owed hours alone, at each chiller's lowest output.
 pub spec fn owed_schedule(day: Day) -> [[Int]] {
   range_list(0, day.demand.size).map(at => {

@@ -2,6 +2,7 @@
 import random
 import ./day { Chiller, Day, Tank }
 import ./owed
+import ./plan { Schedule, settle }
 
 // A day that's small enough to solve by trying everything. It may have no tank or no chillers,
 // prices that tie or are negative, breakdowns, and more demand than the plant can meet.
@@ -154,6 +155,25 @@ pub fn awkward_day(seed: u64, is_ongoing: Bool) -> Day {
   }
 
   if is_ongoing { ongoing(day, edit rng) } else { day }
+}
+
+// A schedule that the plant can follow, with runs that pay no heed to the demand.
+pub fn any_schedule(day: Day, seed: u64) -> Schedule {
+  var rng = random.new(seed), schedule = owed.schedule(day)
+  for _ in 0..rng.below(3 * day.chillers.size + 1) {
+    index = rng.below(day.chillers.size)
+    start = rng.below(day.hours())
+    chiller = day.chillers[index]
+    var changed = copy schedule
+    for hour in start..start + 1 + rng.below(day.hours() - start) {
+      changed[hour][index] = one_of(edit rng, [chiller.min_output, chiller.capacity])
+    }
+
+    _ = settle(day, changed) catch _ { continue }
+    schedule = changed
+  }
+
+  schedule
 }
 
 fn one_of(edit rng: random.Rng, choices: [Int]) -> Int { choices[rng.below(choices.size)] }

@@ -1,7 +1,9 @@
 // Sweeps a day again and again, first with coarse tank levels and then with finer ones. It works in
 // slices, so that calls can take turns on the cores and stop at their deadlines.
 import ./day { Day }
+import ./dispatch { turned_down, turned_up }
 import ./outlook { Outlook }
+import ./plan { Plan, Schedule, settle }
 import ./rules
 import ./score { Score }
 import ./sweep { Choices, Found, Resolution, Sweep }
@@ -51,11 +53,8 @@ pub fn Search.new(day: Day, to_beat: Score) -> Search {
 
 // Does one slice of work. If that finishes a sweep which beat all before it, returns what it found.
 pub fn Search.advance(edit self, day: Day) -> Found? {
-  claim if (old self).is_for(day) { @is_for(day) }
-  claim if (old self).is_for(day) and result is some(found) {
-    rules.is_feasible(day, found.schedule)
-  }
-
+  claim if (old self).is_for(day) { @is_for(day) and settle never failed }
+  claim if (old self).is_for(day) and result is some(found) { found.is_for(day) }
   claim @best == (result?.score else old @best)
 
   :sweeping(current) = @progress else return none
@@ -69,10 +68,34 @@ pub fn Search.advance(edit self, day: Day) -> Found? {
     weighed += sweep.step(day, @hour_ends.value)
   }
 
-  found = sweep.best(day)
+  found = sweep.best(day).map(best => sparing_nothing(day, best))
   if found is some(better) { @best = better.score }
   @progress = @after_sweep(day, sweep)
   found
+}
+
+// A sweep takes stocks within one tank step to be alike, so it may leave an hour short while a
+// running chiller could make more. Such a schedule has its outputs set again.
+fn sparing_nothing(day: Day, found: Found) -> Found {
+  claim result.is_for(day)
+  claim if rules.is_feasible(day, found.schedule) { settle never failed }
+
+  plan = settled(day, found.schedule)
+  if plan.spares_nothing_when_short(day) {
+    prove every at, hour in plan.hours {
+      hour.shortfall == 0 or rules.is_flat_out(day, found.schedule[at])
+    }
+
+    return found
+  }
+
+  schedule = turned_up(day, turned_down(day, found.schedule))
+  Found { ..found, schedule, score: settled(day, schedule).score() }
+}
+
+// `advance` claims that this never panics.
+fn settled(day: Day, schedule: Schedule) -> Plan {
+  settle(day, schedule) catch flaw { panic("the search's schedule is unworkable: {flaw}") }
 }
 
 // Keeps just the part that takes most of the memory.

@@ -97,6 +97,11 @@ pub fn Sweep.step(edit self, day: Day, at_hour_ends: [Outlook]) -> Int {
 
 pub data Found { schedule: Schedule, score: Score, tank_step: Int }
 
+// The plant can follow it, and nobody goes short while a running chiller could make more.
+pub spec fn Found.is_for(self, day: Day) -> Bool {
+  rules.is_feasible(day, @schedule) and rules.runs_flat_out_when_short(day, @schedule)
+}
+
 // The best schedule that the sweep found, or none if it found none that beats `to_beat`.
 pub fn Sweep.best(self, day: Day) -> Found? {
   require @is_over(day)

@@ -1,4 +1,4 @@
-// Why the plant can always follow the first plan.
+// Why the plant can always follow the first plan, and why it spares nothing in a shortage.
 part of baseline
 
 // The draft is feasible as it stands, and no run begins after this hour.
@@ -20,6 +20,17 @@ spec fn is_settled(day: Day, chiller: Chiller, outputs: [Int], hour: Int) -> Boo
   rules.is_run_properly(day, chiller, outputs) and every at in max(hour, 0) + 1..outputs.size {
     if outputs[at] != 0 { outputs[at - 1] != 0 }
   }
+}
+
+spec fn spares_nothing_before(day: Day, schedule: [[Int]], end: Int) -> Bool {
+  every hour, outputs in schedule {
+    hour >= end or rules.shortfall_in(day, schedule, hour) == 0 or rules.is_flat_out(day, outputs)
+  }
+}
+
+spec fn is_off_or_full(day: Day, outputs: [Int], index: Int) -> Bool {
+  0 <= index < min(outputs.size, day.chillers.size)
+    and (outputs[index] == 0 or outputs[index] == day.chillers[index].capacity)
 }
 
 // `after` is `before` with one chiller making `extra` more in each hour of `start..end`.
