@@ -28,6 +28,10 @@
     keeps more of the reserve.
 11. The totals in `done` are those of a plan that I have.
 12. In every plan that I'm sent, nobody goes short in an hour in which a running chiller could make more.
+13. When the search has run to its end, one more run or one longer run wouldn't serve more demand.
+    That is, if `done` says `search_limit`, no workable plan has less shortfall that keeps all of my
+    last plan's runs and switches at most one chiller on through one stretch of hours, whatever its
+    outputs are, and whatever `min_saving` is.
 
 ## Other rules
 - A better plan has less shortfall, then less of the reserve missing, then a lower cost. So a
