@@ -38,6 +38,7 @@
   stream's cost can rise, but only in a plan that gains on one of the first two.
 - A plan whose only gain is a lower cost is sent if it saves at least `min_saving` on the last plan that
   was sent, and is otherwise skipped. A skipped plan is never sent later, even as the call ends.
+- A plan that one more run has improved has the `tank_step` of the search that came just before it.
 - `min_saving` doesn't change what the search finds, or when. It doesn't end a search early.
 - Demand goes unserved only in an hour that ends with the tank empty. Cold is never held back for a
   later hour's customers, or for the reserve.

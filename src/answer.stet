@@ -147,11 +147,12 @@ pub fn answer(edit connection: Connection, call: Call, read_at: MonotonicTime) {
       if slice?.found is some(found) { found.score >= best.score() }
     }
 
+    invariant rules.is_feasible(call.day, rules.schedule_of(best))
     invariant if search is some(current) {
       current.is_for(call.day) and current.best == best.score()
     }
 
-    invariant if search is some(current) and current.progress is not :sweeping(_) {
+    invariant if search is some(current) and current.progress is :optimal | :exhausted {
       last run_slice returned some(slice) and identical(slice.search, current)
     }
 
@@ -199,7 +200,7 @@ fn ending(search: Search?, last_sent: Score, time_left: Duration, is_draining: B
     // `done` has the last sent plan's totals, which aren't optimal if a cheaper plan was skipped.
     some(:optimal) if search?.best == last_sent => :optimal
     some(:optimal | :exhausted) => :search_limit
-    some(:sweeping(_)) | none => {
+    some(:sweeping(_) | :repairing(_)) | none => {
       if time_left <= 0s { :deadline } else if is_draining { :shutdown } else { none }
     }
   }
@@ -208,12 +209,11 @@ fn ending(search: Search?, last_sent: Score, time_left: Duration, is_draining: B
 // Begins or advances the search on a helper thread. Returns none if the time ran out, if the
 // server began to shut down, or if too much work was waiting for the helpers.
 fn run_slice(day: Day, search: Search?, best: Plan, time_left: Duration) -> Slice? {
-  claim if result is some(slice) { slice.comes_after(day, search, best.score()) }
+  claim if result is some(slice) { slice.comes_after(day, search, best) }
 
   // A slice and its wait in line may take longer than a shutdown allows.
   tasks.limit_waits(time_left, () => {
-    answered =
-      tasks.cancel_when(() => Helpers.advance(day, search, best.score()), wait_for_shutdown)
+    answered = tasks.cancel_when(() => Helpers.advance(day, search, best), wait_for_shutdown)
     if answered is :ok(some(slice)) { return slice }
     if not listener.is_draining() { _ = tasks.sleep(overload_pause) }
     none
@@ -229,6 +229,7 @@ fn wait_for_shutdown() {
 fn checked_plan(day: Day, schedule: Schedule) -> Plan {
   proved require rules.is_feasible(day, schedule)
   claim settle never failed
+  claim rules.schedule_of(result) == schedule
 
   settle(day, schedule) catch flaw { panic("a planner's schedule is unworkable: {flaw}") }
 }

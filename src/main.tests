@@ -475,9 +475,9 @@ test "a shutdown doesn't wait for an idle client" with scenarios {
 type SlowHelpers { slice_time: Duration, is_overloaded: Bool = false }
 
 SlowHelpers is Helpers {
-  fn advance(self, day: Day, search: Search?, to_beat: Score) -> Helpers.advance {
+  fn advance(self, day: Day, search: Search?, best: Plan) -> Helpers.advance {
     if tasks.sleep(@slice_time) is not :woke or @is_overloaded { return :ok(none) }
-    :ok(next_slice(day, search, to_beat))
+    :ok(next_slice(day, search, best))
   }
 }
 

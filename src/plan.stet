@@ -142,7 +142,7 @@ fn settle_hour(day: Day, at: Int, level: Int, outputs: [Int]) -> Hour {
 }
 
 // Whether the chiller can make these outputs, one for each hour of the day.
-fn can_follow(day: Day, chiller: Chiller, outputs: [Int]) -> Bool {
+pub fn can_follow(day: Day, chiller: Chiller, outputs: [Int]) -> Bool {
   proved require outputs.size == day.hours() and day.chillers.has(chiller)
   claim result == rules.is_run_properly(day, chiller, outputs)
 

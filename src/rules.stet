@@ -32,6 +32,8 @@ pub spec fn outputs_of(hours: [Hour], index: Int) -> [Int] {
   hours.map(hour => hour.outputs.get(index) else 0)
 }
 
+pub spec fn schedule_of(plan: Plan) -> [[Int]] { plan.hours.map(hour => hour.outputs) }
+
 pub spec fn is_right_hour(day: Day, at: Int, level: Int, hour: Hour) -> Bool {
   0 <= at < day.demand.size
     and hour.outputs.size == day.chillers.size

@@ -1,9 +1,11 @@
-// Sweeps a day again and again, first with coarse tank levels and then with finer ones. It works in
-// slices, so that calls can take turns on the cores and stop at their deadlines.
+// Sweeps a day again and again, first with coarse tank levels and then with finer ones. Between
+// sweeps, it repairs any shortfall that one more run would. It works in slices, so that calls can
+// take turns on the cores and stop at their deadlines.
 import ./day { Day }
 import ./dispatch { turned_down, turned_up }
 import ./outlook { Outlook }
 import ./plan { Plan, Schedule, settle }
+import ./repair { with_one_more_run }
 import ./rules
 import ./score { Score }
 import ./sweep { Choices, Found, Resolution, Sweep }
@@ -23,42 +25,55 @@ const max_choices = 8 << 20
 // sweep can take a second if many plans tie.
 const choices_per_slice = 50_000
 
-// `optimal` means that no better plan exists, and `exhausted` that the limits above allow no finer
-// sweep.
-pub type Progress = sweeping(Sweep) | optimal | exhausted
+// `repairing` holds the sweep that has just ended. `optimal` means that no better plan exists, and
+// `exhausted` that the limits above allow no finer sweep, and that there's nothing left to repair.
+pub type Progress = sweeping(Sweep) | repairing(Sweep) | optimal | exhausted
 
 pub type Search {
   hour_ends: Frozen<List<Outlook>>,
   best_conceivable: Score,
   pub readonly best: Score,
   pub readonly progress: Progress,
+
+  // The schedules that one more run might help. These are all that tie for the least shortfall,
+  // and not just the best, since `min_saving` can leave the client with any of them.
+  to_repair: List<Schedule>,
 }
 
 pub spec fn Search.is_for(self, day: Day) -> Bool {
-  if @progress is :sweeping(sweep) { sweep.is_for(day) } else { true }
+  (every schedule in @to_repair { rules.is_feasible(day, schedule) })
+    and if @progress is :sweeping(sweep) { sweep.is_for(day) } else { true }
 }
 
-pub fn Search.new(day: Day, to_beat: Score) -> Search {
-  claim result.is_for(day)
+pub fn Search.new(day: Day, first: Plan) -> Search {
+  claim if rules.is_feasible(day, rules.schedule_of(first)) { result.is_for(day) }
 
   hour_ends = outlook.at_hour_ends(day)
   best_conceivable = outlook.score_at_start(day, hour_ends)
   Search {
     hour_ends: Frozen.of(hour_ends),
     best_conceivable,
-    best: to_beat,
-    progress: :sweeping(Sweep(day, coarsest(day), to_beat)),
+    best: first.score(),
+    progress: :sweeping(Sweep(day, coarsest(day), first.score())),
+    to_repair: if first.shortfall > 0 { [first.hours.map(hour => hour.outputs)] } else { [] },
   }
 }
 
-// Does one slice of work. If that finishes a sweep which beat all before it, returns what it found.
+// Does one slice of work. If that ends in a schedule which beats all before it, returns it.
 pub fn Search.advance(edit self, day: Day) -> Found? {
   claim if (old self).is_for(day) { @is_for(day) and settle never failed }
   claim if (old self).is_for(day) and result is some(found) { found.is_for(day) }
   claim @best == (result?.score else old @best)
 
-  :sweeping(current) = @progress else return none
-  var sweep = current, weighed = 0
+  match @progress {
+    :sweeping(sweep) => @continue_sweep(day, sweep)
+    :repairing(sweep) => @repair(day, sweep)
+    :optimal | :exhausted => none
+  }
+}
+
+fn Search.continue_sweep(edit self, day: Day, take sweep: Sweep) -> Found? {
+  var weighed = 0
   while not sweep.is_over(day) {
     if weighed >= choices_per_slice {
       @progress = :sweeping(sweep)
@@ -69,9 +84,26 @@ pub fn Search.advance(edit self, day: Day) -> Found? {
   }
 
   found = sweep.best(day).map(best => sparing_nothing(day, best))
-  if found is some(better) { @best = better.score }
+  if found is some(better) { @accept(better) }
   @progress = @after_sweep(day, sweep)
   found
+}
+
+fn Search.repair(edit self, day: Day, take sweep: Sweep) -> Found? {
+  latest = @to_repair.last() else panic("there's nothing to repair")
+  found = with_one_more_run(day, latest, settled(day, latest).shortfall).map(schedule => {
+    Found { schedule, score: settled(day, schedule).score(), tank_step: sweep.resolution.tank_step }
+  })
+
+  if found is some(better) { @accept(better) } else { _ = @to_repair.pop() }
+  @progress = @after_sweep(day, sweep)
+  found
+}
+
+fn Search.accept(edit self, better: Found) {
+  if better.score.shortfall < @best.shortfall { @to_repair.clear() }
+  if better.score.shortfall > 0 { @to_repair.push(better.schedule) }
+  @best = better.score
 }
 
 // A sweep takes stocks within one tank step to be alike, so it may leave an hour short while a
@@ -101,7 +133,7 @@ fn settled(day: Day, schedule: Schedule) -> Plan {
 // Keeps just the part that takes most of the memory.
 pub fn Search.into_choices(take self) -> Choices {
   match take @progress {
-    :sweeping(sweep) => sweep.into_choices()
+    :sweeping(sweep) | :repairing(sweep) => sweep.into_choices()
     :optimal | :exhausted => []
   }
 }
@@ -114,6 +146,7 @@ fn Search.after_sweep(self, day: Day, sweep: Sweep) -> Progress {
 
   missed_nothing = sweep.resolution.tank_step == finest_step(day) and not sweep.was_crowded
   if missed_nothing or @best == @best_conceivable { return :optimal }
+  if not @to_repair.is_empty() { return :repairing(sweep) }
   resolution = refined(day, sweep.resolution, sweep.was_crowded) else return :exhausted
   :sweeping(Sweep(day, resolution, @best))
 }

@@ -8,10 +8,10 @@ import ./sample_days { among_broken_chillers, awkward_day, scaled, tight_day, ti
 
 // Runs a search to its end, or for that many slices, and checks each thing that it finds.
 fn searched(day: Day, max_slices: Int = Int.max_value()) -> Search {
+  var search = Search(day, settle(day, follow_demand(day)))
   var last = settle(day, follow_demand(day)).score(), last_step = Int.max_value()
-  var search = Search(day, last)
   for _ in 0..max_slices {
-    if search.progress is not :sweeping(_) { break }
+    if search.progress is :optimal | :exhausted { break }
     found = search.advance(day) else continue
     expect settle(day, found.schedule).score() == found.score
     expect found.score < last and found.tank_step <= last_step
@@ -35,9 +35,10 @@ test "the search ends with the model's best score" {
 
 // What a search has found when it first finishes a sweep at the finest step.
 fn best_after_one_finest_sweep(day: Day) -> Score {
-  var search = Search(day, settle(day, follow_demand(day)).score())
+  var search = Search(day, settle(day, follow_demand(day)))
   var finest: Resolution? = none
-  while search.progress is :sweeping(sweep) and sweep.resolution == (finest else sweep.resolution) {
+  while search.progress is :sweeping(sweep) | :repairing(sweep)
+      and sweep.resolution == (finest else sweep.resolution) {
     if sweep.resolution.tank_step == finest_step(day) { finest = sweep.resolution }
     _ = search.advance(day)
   }
@@ -118,6 +119,26 @@ test "a search that can't reach single units doesn't call its plan optimal" {
   expect 120_003 <= search.best.cost < 120_003 + 1024  // within the last tank step of the best
 }
 
+test "a shortfall is repaired as soon as it's found, since a deadline may come before the last sweep" {
+  day = Day {
+    demand: [42, 47, 51, 55, 58, 60, 62, 62, 59],
+    prices: List.filled(9, 1),
+    tank: Tank { capacity: 0, level: 0 },
+    chillers: List.filled_by(13, index => Chiller {
+      name: "{index}",
+      capacity: 10,
+      min_output: 2,
+      wh_per_unit: 58 + index,
+      min_run_hours: 4,
+      down_hours: if index < 6 { [6, 7] } else { [] },
+    }),
+  }
+
+  expect searched(day, max_slices: 1).best.shortfall > 0
+  search = searched(day, max_slices: 6)
+  expect search.best.shortfall == 0 and search.progress is :sweeping(_)
+}
+
 test "no sweep is larger than the limits, even for the largest plant" {
   day = Day {
     demand: List.filled(48, 99_999_999),
@@ -149,8 +170,8 @@ test "a search of a large, awkward day only finds workable plans, each better th
 // Every plan that a call for this day would be sent.
 fn streamed_plans(day: Day) -> List<Plan> {
   var plans: List<Plan> = [settle(day, follow_demand(day))]
-  var search = Search(day, plans[0].score())
-  while search.progress is :sweeping(_) {
+  var search = Search(day, plans[0])
+  while search.progress is :sweeping(_) | :repairing(_) {
     if search.advance(day) is some(found) { plans.push(settle(day, found.schedule)) }
   }
 
