@@ -111,6 +111,17 @@ pub fn answer(edit connection: Connection, call: Call, read_at: MonotonicTime) {
     }
   }
 
+  // When the search gives up, one more run wouldn't serve more than the client's last plan does.
+  claim before send(_, message) {
+    if message is :done(done) and done.reason is :search_limit {
+      last send(_, earlier) returned _
+        and earlier is :plan(sent)
+        and last run_slice returned some(slice)
+        and (slice.search.progress is :optimal
+          or rules.is_beyond_repair(call.day, rules.schedule_of(sent.plan), sent.plan.shortfall))
+    }
+  }
+
   // No slice begins after the search's time is up, and each is given just the time that's left.
   claim before run_slice(_, _, _, time_left) {
     time_left > 0s
@@ -129,6 +140,8 @@ pub fn answer(edit connection: Connection, call: Call, read_at: MonotonicTime) {
   send(edit connection, offer(call, best, none))
   var last_sent = best.score()  // It falls behind `best` when a plan is skipped.
 
+  spec var sent_plan = best
+
   var search: Search? = none
   loop {
     invariant every send(_, earlier) returned _ {
@@ -138,6 +151,14 @@ pub fn answer(edit connection: Connection, call: Call, read_at: MonotonicTime) {
     invariant last send(_, message) returned _
       and message is :plan(sent)
       and sent.plan.score() == last_sent
+      and sent.plan == sent_plan
+
+    invariant last_sent.shortfall == rules.total_shortfall(call.day, rules.schedule_of(sent_plan))
+    invariant if search is some(current) {
+      current.accounts_for(call.day, rules.schedule_of(sent_plan))
+    } else {
+      sent_plan == best
+    }
 
     invariant best.shortfall == last_sent.shortfall
       and best.reserve_missing == last_sent.reserve_missing
@@ -156,6 +177,7 @@ pub fn answer(edit connection: Connection, call: Call, read_at: MonotonicTime) {
       last run_slice returned some(slice) and identical(slice.search, current)
     }
 
+    proof rules.full_service_is_beyond_repair(call.day, sent_plan)
     time_left = search_time - (Clock.monotonic() - read_at)
     if ending(search, last_sent, time_left, listener.is_draining()) is some(reason) {
       Score { shortfall, reserve_missing, cost } = last_sent
@@ -173,6 +195,7 @@ pub fn answer(edit connection: Connection, call: Call, read_at: MonotonicTime) {
       if is_worth_sending(plan.score(), last_sent, call.min_saving) {
         send(edit connection, offer(call, plan, better.tank_step))
         last_sent = plan.score()
+        spec sent_plan = plan
       }
 
       best = plan

@@ -10,7 +10,7 @@ import ./rules
 // The same runs, with each chiller at its lowest output.
 pub fn turned_down(day: Day, schedule: Schedule) -> Schedule {
   proved require rules.is_feasible(day, schedule)
-  claim rules.is_feasible(day, result)
+  claim rules.is_feasible(day, result) and is_lowest_of(day, schedule, result)
 
   lowest = schedule.map(outputs => List.filled_by(outputs.size, index => {
     if outputs[index] == 0 { 0 } else { Int(day.chillers[index].min_output) }
@@ -18,6 +18,16 @@ pub fn turned_down(day: Day, schedule: Schedule) -> Schedule {
 
   proof turning_down_is_feasible(day, schedule, lowest)
   lowest
+}
+
+pub spec fn is_lowest_of(day: Day, schedule: [[Int]], lowest: [[Int]]) -> Bool {
+  rules.has_shape(day, schedule)
+    and rules.has_shape(day, lowest)
+    and every hour, outputs in lowest {
+      every index, output in outputs {
+        output == if schedule[hour][index] == 0 { 0 } else { Int(day.chillers[index].min_output) }
+      }
+    }
 }
 
 // The best schedule that can be had by only raising the outputs of running chillers.

@@ -20,6 +20,24 @@ pub spec fn Slice.comes_after(self, day: Day, before: Search?, best: Plan) -> Bo
   is_usable = if @found is some(found) { found.is_for(day) } else { true }
   @search.best == (@found?.score else before?.best else best.score())
     and (not was_sound or (@search.is_for(day) and is_usable))
+    and @forgets_nothing(day, before, best)
+}
+
+// Its search accounts for what it found, and for all that it did before unless that serves more.
+spec fn Slice.forgets_nothing(self, day: Day, before: Search?, best: Plan) -> Bool {
+  (if @found is some(found) { @search.accounts_for(day, found.schedule) } else { true })
+    and every plan: Plan {
+      schedule = rules.schedule_of(plan)
+      was_known = if before is some(earlier) {
+        earlier.accounts_for(day, schedule)
+      } else {
+        plan == best
+      }
+
+      if was_known and @search.best.shortfall == (before?.best else best.score()).shortfall {
+        @search.accounts_for(day, schedule)
+      }
+    }
 }
 
 pub port Helpers {

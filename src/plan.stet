@@ -52,6 +52,11 @@ pub fn settle(day: Day, schedule: Schedule) -> Plan {
     }
   }
 
+  claim if succeeds {
+    rules.spares_nothing_when_short(day, result) == rules.runs_flat_out_when_short(day, schedule)
+  }
+
+  claim if succeeds { result.shortfall == rules.total_shortfall(day, schedule) }
   claim succeeds == rules.is_feasible(day, schedule)
 
   // Nobody goes without cooling while there's cold in the tank.

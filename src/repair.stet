@@ -3,9 +3,9 @@
 // cover a breakdown.
 part proofs/repair
 
-import ./day { Day }
-import ./dispatch { turned_down, turned_up }
-import ./plan { Schedule, can_follow }
+import ./day { Chiller, Day }
+import ./dispatch { is_lowest_of, turned_down, turned_up }
+import ./plan { Plan, Schedule, can_follow }
 import ./rules
 
 // Switches at most one chiller on through one stretch of hours, and sets all the outputs again.
@@ -16,20 +16,36 @@ pub fn with_one_more_run(day: Day, schedule: Schedule, to_beat: Int) -> Schedule
     rules.is_feasible(day, better) and rules.runs_flat_out_when_short(day, better)
   }
 
+  claim if result is none { rules.is_beyond_repair(day, schedule, to_beat) }
+
   lowest = turned_down(day, schedule)
-  shortfall = least_shortfall(day, ranges_of(day, lowest)) else panic("a schedule overflows")
+  ranges = ranges_of(day, lowest)
+  shortfall = least_shortfall(day, ranges) else panic("a feasible schedule overflows")
+  proof ranges_bound_shortfall(day, lowest, lowest, ranges, shortfall, 0, 0, 0)
+
   var best = Best { shortfall, added_wh: 0, lowest }
   for index in 0..day.chillers.size {
-    invariant rules.is_feasible(day, best.lowest)
+    invariant rules.is_feasible(day, best.lowest) and best.shortfall <= shortfall
+    invariant every done in 0..index {
+      every start in 0..day.hours() {
+        are_no_help(day, lowest, best.shortfall, done, start, day.hours())
+      }
+    }
 
+    spec before = best.shortfall
     for start in 0..day.hours() {
-      invariant rules.is_feasible(day, best.lowest)
+      invariant rules.is_feasible(day, best.lowest) and best.shortfall <= before
+      invariant every done in 0..start {
+        are_no_help(day, lowest, best.shortfall, index, done, day.hours())
+      }
 
       best.try_stretches(day, lowest, index, start)
     }
   }
 
-  if best.shortfall < to_beat { turned_up(day, best.lowest) } else { none }
+  if best.shortfall < to_beat { return turned_up(day, best.lowest) }
+  proof same_runs_are_beyond_repair(day, schedule, lowest, to_beat)
+  none
 }
 
 // The runs with the least shortfall so far, at their lowest outputs. Of those that tie, it's the
@@ -39,14 +55,18 @@ type Best { shortfall: Int, added_wh: Int, lowest: Schedule }
 // Tries each stretch that begins in this hour, from the shortest to the longest.
 fn Best.try_stretches(edit self, day: Day, lowest: Schedule, index: Int, start: Int) {
   proved require rules.is_feasible(day, lowest) and rules.is_feasible(day, @lowest)
-  proved require 0 <= index < day.chillers.size and start >= 0
-  claim rules.is_feasible(day, @lowest)
+  proved require is_lowest_of(day, lowest, lowest)
+  proved require 0 <= index < day.chillers.size and 0 <= start < day.hours()
+  claim rules.is_feasible(day, @lowest) and @shortfall <= old @shortfall
+  claim are_no_help(day, lowest, @shortfall, index, start, day.hours())
 
   chiller = day.chillers[index]
   var trial = copy lowest, ranges = ranges_of(day, lowest), added_wh = 0
   for hour in start..day.hours() {
-    invariant rules.is_feasible(day, @lowest) and are_ranges_of(day, trial, ranges)
+    invariant rules.is_feasible(day, @lowest) and @shortfall <= old @shortfall
+    invariant are_ranges_of(day, trial, ranges)
     invariant is_switched_on(day, lowest, trial, index, start, hour)
+    invariant are_no_help(day, lowest, @shortfall, index, start, hour)
 
     if trial[hour][index] == 0 {
       trial[hour][index] = chiller.min_output
@@ -55,12 +75,21 @@ fn Best.try_stretches(edit self, day: Day, lowest: Schedule, index: Int, start: 
     }
 
     prove is_switched_on(day, lowest, trial, index, start, hour + 1)
-    shortfall = least_shortfall(day, ranges) else continue
-    if (shortfall, added_wh) >= (@shortfall, @added_wh) { continue }
-    if can_follow(day, chiller, trial.map(outputs => outputs[index])) {
-      prove trial.map(outputs => outputs[index]) == rules.column(trial, index)
-      proof trial_is_feasible(day, lowest, trial, ranges, index, start, hour + 1)
-      self = Best { shortfall, added_wh, lowest: trial }
+    prove are_ranges_of(day, trial, ranges)
+    if least_shortfall(day, ranges) is some(shortfall) {
+      proof ranges_bound_shortfall(day, lowest, trial, ranges, shortfall, index, start, hour + 1)
+      if (shortfall, added_wh) < (@shortfall, @added_wh) {
+        column = trial.map(outputs => outputs[index])
+        prove column == rules.column(trial, index)
+        if can_follow(day, chiller, column) {
+          proof trial_is_feasible(day, lowest, trial, ranges, index, start, hour + 1)
+          self = Best { shortfall, added_wh, lowest: trial }
+        } else {
+          proof improper_run_is_no_help(day, lowest, trial, @shortfall, index, start, hour + 1)
+        }
+      }
+    } else {
+      proof ranges_bound_shortfall(day, lowest, trial, ranges, @shortfall, index, start, hour + 1)
     }
   }
 }
@@ -77,10 +106,12 @@ fn ranges_of(day: Day, lowest: Schedule) -> List<Range> {
 
 fn range_of(day: Day, lowest: [Int]) -> Range {
   proved require lowest.size == day.chillers.size
-  claim result.least == lowest.sum()
+  claim result.least == lowest.sum() and result.most == highest(day, lowest).sum()
 
   var most = 0
   for index, output in lowest {
+    invariant most == highest(day, lowest)[..index].sum()
+
     if output != 0 { most += day.chillers[index].capacity }
   }
 
@@ -92,11 +123,17 @@ fn range_of(day: Day, lowest: [Int]) -> Range {
 fn least_shortfall(day: Day, ranges: [Range]) -> Int? {
   proved require ranges.size == day.hours()
   claim if result is not none { has_room_for_least(day, ranges) }
+  claim every plan: Plan {
+    if is_within(day, plan, ranges) { result is some(least) and least <= plan.shortfall }
+  }
 
   var low: Int = day.tank.level, high: Int = day.tank.level, shortfall = 0
   for hour, range in ranges {
     invariant low == lowest_level(day, ranges, hour)
     invariant every hours in 0..=hour { lowest_level(day, ranges, hours) <= day.tank.capacity }
+    invariant every plan: Plan {
+      if is_within(day, plan, ranges) { does_no_better(day, plan, hour, low, high, shortfall) }
+    }
 
     low = max(low + range.least - day.demand[hour], 0)
     if low > day.tank.capacity { return none }

@@ -45,7 +45,15 @@ pub spec fn Search.is_for(self, day: Day) -> Bool {
     and if @progress is :sweeping(sweep) { sweep.is_for(day) } else { true }
 }
 
+// Whether this schedule is still to be repaired, or else needs no repair.
+pub spec fn Search.accounts_for(self, day: Day, schedule: [[Int]]) -> Bool {
+  @best.shortfall <= 0
+    or rules.is_beyond_repair(day, schedule, rules.total_shortfall(day, schedule))
+    or (@progress is not :exhausted and any waiting in @to_repair { waiting == schedule })
+}
+
 pub fn Search.new(day: Day, first: Plan) -> Search {
+  claim result.accounts_for(day, rules.schedule_of(first))
   claim if rules.is_feasible(day, rules.schedule_of(first)) { result.is_for(day) }
 
   hour_ends = outlook.at_hour_ends(day)
@@ -64,6 +72,15 @@ pub fn Search.advance(edit self, day: Day) -> Found? {
   claim if (old self).is_for(day) { @is_for(day) and settle never failed }
   claim if (old self).is_for(day) and result is some(found) { found.is_for(day) }
   claim @best == (result?.score else old @best)
+
+  // It only forgets a schedule that might be repaired once it has found one that serves more.
+  claim if result is some(found) { @accounts_for(day, found.schedule) }
+  claim every plan: Plan {
+    schedule = rules.schedule_of(plan)
+    if (old self).accounts_for(day, schedule) and @best.shortfall == old @best.shortfall {
+      @accounts_for(day, schedule)
+    }
+  }
 
   match @progress {
     :sweeping(sweep) => @continue_sweep(day, sweep)
@@ -112,15 +129,7 @@ fn sparing_nothing(day: Day, found: Found) -> Found {
   claim result.is_for(day)
   claim if rules.is_feasible(day, found.schedule) { settle never failed }
 
-  plan = settled(day, found.schedule)
-  if plan.spares_nothing_when_short(day) {
-    prove every at, hour in plan.hours {
-      hour.shortfall == 0 or rules.is_flat_out(day, found.schedule[at])
-    }
-
-    return found
-  }
-
+  if settled(day, found.schedule).spares_nothing_when_short(day) { return found }
   schedule = turned_up(day, turned_down(day, found.schedule))
   Found { ..found, schedule, score: settled(day, schedule).score() }
 }

@@ -2,13 +2,7 @@
 part of dispatch
 
 proof fn turning_down_is_feasible(day: Day, before: [[Int]], after: [[Int]]) {
-  require rules.is_feasible(day, before) and rules.has_shape(day, after)
-  require every hour, outputs in after {
-    every index, output in outputs {
-      output == if before[hour][index] == 0 { 0 } else { Int(day.chillers[index].min_output) }
-    }
-  }
-
+  require rules.is_feasible(day, before) and is_lowest_of(day, before, after)
   claim rules.is_feasible(day, after)
 
   prove every hour, outputs in after { outputs.sum() <= before[hour].sum() } by {
