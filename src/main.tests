@@ -374,6 +374,56 @@ test "nobody goes short while a running chiller could make more, in any plan" wi
   })
 }
 
+fn with_capacity(day: Day, capacity: Int) -> Text {
+  json.encode(Day { ..day, tank: Tank { ..day.tank, capacity } })
+}
+
+test "cold is made while it's cheap, however large the tank is" with scenarios {
+  day = Day {
+    demand: [5, 10],
+    prices: [10, 20],
+    tank: Tank { capacity: each(80, 100_000_000), level: 0 },
+    chillers: [
+      Chiller { name: "A", capacity: 20, min_output: 4, wh_per_unit: 100, min_run_hours: 1 },
+      Chiller { name: "B", capacity: 20, min_output: 5, wh_per_unit: 100, min_run_hours: 2 },
+    ],
+  }
+
+  with_server(() => {
+    plan = best_plan(json.encode(day))
+    expect plan.hours.map(hour => hour.outputs) == [[15, 0], [0, 0]]
+    expect plan.score() == Score { cost: 15_000 }
+  })
+}
+
+test "a reserve is met, however large the tank is" with scenarios {
+  day = Day {
+    demand: [5, 15],
+    prices: [40, 20],
+    tank: Tank { capacity: each(120, 100_000_000), level: 0, reserve: 20 },
+    chillers: [
+      Chiller { name: "A", capacity: 30, min_output: 10, wh_per_unit: 200, min_run_hours: 3 },
+      Chiller { name: "B", capacity: 30, min_output: 4, wh_per_unit: 100, min_run_hours: 1 },
+    ],
+  }
+
+  with_server(() => {
+    plan = best_plan(json.encode(day))
+    expect plan.hours.map(hour => hour.outputs) == [[0, 10], [0, 30]]
+    expect plan.score() == Score { cost: 100_000 }
+  })
+}
+
+test "the summer day is planned alike for every tank that's too large to fill" with scenarios {
+  with_server(() => {
+    messages = exchange("a", call_line("hot", with_capacity(summer_day(), 156_000)))
+    expect offers(messages).last()?.plan.score() == Score { cost: 1_758_380_000 }
+    for capacity in [1_000_000, 100_000_000] {
+      expect exchange("a", call_line("hot", with_capacity(summer_day(), capacity))) == messages
+    }
+  })
+}
+
 test "a call with no time at all still gets a plan" with scenarios {
   with_server(() => {
     day = small_day.replace("[0,0,4,4]", "[7,1]").replace("[10,10,40,40]", "[10,40]")
