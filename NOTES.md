@@ -32,6 +32,10 @@
     That is, if `done` says `search_limit`, no workable plan has less shortfall that keeps all of my
     last plan's runs and switches at most one chiller on through one stretch of hours, whatever its
     outputs are, and whatever `min_saving` is.
+14. Extra room in a roomy tank changes nothing. A tank is *roomy* if its capacity is at least its
+    starting level, plus all the chillers' capacities times the number of hours. Two calls that differ
+    only in the capacities of their roomy tanks get the same plans and the same `done`, unless a
+    deadline or a shutdown cuts one short.
 
 ## Other rules
 - A better plan has less shortfall, then less of the reserve missing, then a lower cost. So a

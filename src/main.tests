@@ -8,6 +8,7 @@ import ./helpers { Helpers, next_slice }
 import ./search { Search }
 import ./frontier { Choice }
 import ./leftovers { Leftovers, Pile }
+import ./model
 import ./plan { Plan }
 import ./protocol { Call, Done, Ending, Message, Offer }
 import ./sample_days { tiny_day }
@@ -420,6 +421,29 @@ test "the summer day is planned alike for every tank that's too large to fill" w
     expect offers(messages).last()?.plan.score() == Score { cost: 1_758_380_000 }
     for capacity in [1_000_000, 100_000_000] {
       expect exchange("a", call_line("hot", with_capacity(summer_day(), capacity))) == messages
+    }
+  })
+}
+
+test "extra room in a roomy tank changes nothing, and a tiny day still gets its best plan"
+    with scenarios {
+  set_time_limit(120s)
+  is_ongoing = each(false, true)
+  with_server(() => {
+    for seed in 0..200 {
+      tiny = tiny_day(u64(seed), is_ongoing)
+      roomy = tiny.tank.level + tiny.chillers.sum(chiller => chiller.capacity) * tiny.hours()
+
+      // Some of the reserves are more than the plant could ever store.
+      reserve = if seed % 4 == 0 { roomy + seed % 7 } else { tiny.tank.reserve }
+      day = Day { ..tiny, tank: Tank { ..tiny.tank, capacity: 100_000_000, reserve } }
+      messages = exchange("a", call_line("hot", json.encode(day)))
+      for extra in [0, 1, 1009 * seed] {
+        smaller = with_capacity(day, max(roomy, reserve) + extra)
+        expect exchange("a", call_line("hot", smaller)) == messages
+      }
+
+      expect offers(messages).last()?.plan.score() == model.best_score(day)
     }
   })
 }
