@@ -217,6 +217,12 @@ pub spec fn adds_stretch(schedule: [[Int]], other: Plan, index: Int, start: Int,
   }
 }
 
+// Whether the tank has room for all that the plant could make in the whole day.
+pub spec fn is_roomy(day: Day) -> Bool {
+  day.tank.capacity
+    >= day.tank.level + day.chillers.sum(chiller => chiller.capacity) * day.demand.size
+}
+
 pub spec fn improves_on(new: Plan, earlier: Plan) -> Bool {
   new.shortfall <= earlier.shortfall
     and (new.shortfall < earlier.shortfall or new.reserve_missing <= earlier.reserve_missing)

@@ -4,7 +4,8 @@ import server/listener { Connection }
 import ./answer { answer }
 import ./owed
 import ./plan { Plan }
-import ./protocol { Message, Refusal, max_line_size, send }
+import ./protocol { Call, Message, Refusal, max_line_size, send }
+import ./roomy
 import ./rules
 
 pub const options: listener.Options = listener.Options {
@@ -19,11 +20,15 @@ pub const options: listener.Options = listener.Options {
 }
 
 pub fn handle_connection(edit connection: Connection) {
-  // Each answer is for the call that was just read, and is timed from then.
+  // Each answer is for the call that was just read, and is timed from then. Only its tank is
+  // trimmed, which leaves the same plans workable.
   claim before answer(_, call, read_at) {
     last Connection.read_line(_, _) returned line
       and last protocol.parse_call(line) returned parsed
-      and identical(call, parsed)
+      and identical(call, Call { ..parsed, day: roomy.trimmed(parsed.day) })
+      and (every plan: Plan {
+        rules.is_workable(call.day, plan) == rules.is_workable(parsed.day, plan)
+      })
       and last Clock.monotonic returned now
       and read_at == now
   }
@@ -45,7 +50,8 @@ pub fn handle_connection(edit connection: Connection) {
     read_at = Clock.monotonic()
 
     // A bad line closes the connection, since the client may be speaking some other protocol.
-    call = protocol.parse_call(line) catch refusal { return refuse(edit connection, refusal) }
+    parsed = protocol.parse_call(line) catch refusal { return refuse(edit connection, refusal) }
+    call = Call { ..parsed, day: roomy.trimmed(parsed.day) }
     if owed.first_overflow(call.day) is some(hour) { return refuse(edit connection, no_plan(hour)) }
     answer(edit connection, call, read_at)
   }
