@@ -1,11 +1,7 @@
 # Notes
 
 ## Open questions about the spec
-- **What should `done` say when `min_saving` skipped the best possible plan?** Its totals are then those
-  of a dearer plan, so `optimal` would break rule 7, and sending the skipped plan would ignore
-  `min_saving`. Here it says `search_limit`, which already means that the search is over and a better
-  plan may exist. A reason of its own could also tell you that no plan saves `min_saving`, but clients
-  would have to learn it.
+None.
 
 ## Rules that must always hold
 1. Every unit is accounted for: in each hour, what's made, less what the tank gains, is what's
@@ -42,6 +38,7 @@
   stream's cost can rise, but only in a plan that gains on one of the first two.
 - A plan whose only gain is a lower cost is sent if it saves at least `min_saving` on the last plan that
   was sent, and is otherwise skipped. A skipped plan is never sent later, even as the call ends.
+- When `min_saving` skipped the best possible plan, `done` says `search_limit`.
 - A plan that one more run has improved has the `tank_step` of the search that came just before it.
 - `min_saving` doesn't change what the search finds, or when. It doesn't end a search early.
 - Demand goes unserved only in an hour that ends with the tank empty. Cold is never held back for a
