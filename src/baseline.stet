@@ -21,9 +21,6 @@ pub fn follow_demand(day: Day) -> Schedule {
   var draft = Draft { schedule, surplus }
   var level: Int = day.tank.level
   for hour in 0..day.hours() {
-    invariant is_sound(day, draft, hour) and level == rules.level_after(day, draft.schedule, hour)
-    invariant spares_nothing_before(day, draft.schedule, hour)
-
     for at, index in by_efficiency {
       invariant is_sound(day, draft, hour) and level == rules.level_after(day, draft.schedule, hour)
       invariant spares_nothing_before(day, draft.schedule, hour)

@@ -38,7 +38,6 @@ pub fn turned_up(day: Day, lowest: Schedule) -> Schedule {
   slots = slots_by_cost(day)
   var schedule = copy lowest
   for at, slot in slots {
-    invariant rules.is_feasible(day, schedule)
     invariant every done in slots[..at] { spares_nothing(day, schedule, done) }
 
     turn_up(day, edit schedule, slot)

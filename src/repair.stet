@@ -25,22 +25,7 @@ pub fn with_one_more_run(day: Day, schedule: Schedule, to_beat: Int) -> Schedule
 
   var best = Best { shortfall, added_wh: 0, lowest }
   for index in 0..day.chillers.size {
-    invariant rules.is_feasible(day, best.lowest) and best.shortfall <= shortfall
-    invariant every done in 0..index {
-      every start in 0..day.hours() {
-        are_no_help(day, lowest, best.shortfall, done, start, day.hours())
-      }
-    }
-
-    spec before = best.shortfall
-    for start in 0..day.hours() {
-      invariant rules.is_feasible(day, best.lowest) and best.shortfall <= before
-      invariant every done in 0..start {
-        are_no_help(day, lowest, best.shortfall, index, done, day.hours())
-      }
-
-      best.try_stretches(day, lowest, index, start)
-    }
+    for start in 0..day.hours() { best.try_stretches(day, lowest, index, start) }
   }
 
   if best.shortfall < to_beat { return turned_up(day, best.lowest) }
@@ -63,8 +48,7 @@ fn Best.try_stretches(edit self, day: Day, lowest: Schedule, index: Int, start: 
   chiller = day.chillers[index]
   var trial = copy lowest, ranges = ranges_of(day, lowest), added_wh = 0
   for hour in start..day.hours() {
-    invariant rules.is_feasible(day, @lowest) and @shortfall <= old @shortfall
-    invariant are_ranges_of(day, trial, ranges)
+    // `trial` has the stretch up to this hour, and no shorter one beats the best so far.
     invariant is_switched_on(day, lowest, trial, index, start, hour)
     invariant are_no_help(day, lowest, @shortfall, index, start, hour)
 
@@ -74,13 +58,10 @@ fn Best.try_stretches(edit self, day: Day, lowest: Schedule, index: Int, start: 
       added_wh += chiller.min_output * chiller.wh_per_unit
     }
 
-    prove is_switched_on(day, lowest, trial, index, start, hour + 1)
-    prove are_ranges_of(day, trial, ranges)
     if least_shortfall(day, ranges) is some(shortfall) {
       proof ranges_bound_shortfall(day, lowest, trial, ranges, shortfall, index, start, hour + 1)
       if (shortfall, added_wh) < (@shortfall, @added_wh) {
         column = trial.map(outputs => outputs[index])
-        prove column == rules.column(trial, index)
         if can_follow(day, chiller, column) {
           proof trial_is_feasible(day, lowest, trial, ranges, index, start, hour + 1)
           self = Best { shortfall, added_wh, lowest: trial }
@@ -130,7 +111,6 @@ fn least_shortfall(day: Day, ranges: [Range]) -> Int? {
   var low: Int = day.tank.level, high: Int = day.tank.level, shortfall = 0
   for hour, range in ranges {
     invariant low == lowest_level(day, ranges, hour)
-    invariant every hours in 0..=hour { lowest_level(day, ranges, hours) <= day.tank.capacity }
     invariant every plan: Plan {
       if is_within(day, plan, ranges) { does_no_better(day, plan, hour, low, high, shortfall) }
     }

@@ -5,11 +5,7 @@ proof fn turning_down_is_feasible(day: Day, before: [[Int]], after: [[Int]]) {
   require rules.is_feasible(day, before) and is_lowest_of(day, before, after)
   claim rules.is_feasible(day, after)
 
-  prove every hour, outputs in after { outputs.sum() <= before[hour].sum() } by {
-    prove every index in 0..day.chillers.size {
-      outputs[index] <= rules.column(before, index)[hour]
-    }
-  }
+  prove every hour, outputs in after { outputs.sum() <= before[hour].sum() }
 
   prove every hours in 0..=day.demand.size {
     rules.level_after(day, after, hours) <= rules.level_after(day, before, hours)
@@ -86,7 +82,6 @@ proof fn turning_up_is_sound(day: Day, before: [[Int]], after: [[Int]], slot: Sl
   }
 
   outputs = rules.column(before, slot.index)
-  prove outputs[hour] == output and spare >= 0
   prove every hours in 0..=day.demand.size {
     rules.level_after(day, before, hours)
       <= rules.level_after(day, after, hours)

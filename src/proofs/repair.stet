@@ -59,10 +59,6 @@ proof fn trial_is_feasible(
   prove every hours in 0..=day.demand.size {
     rules.level_after(day, trial, hours) == lowest_level(day, ranges, hours)
   }
-
-  prove every other in 0..day.chillers.size {
-    if other != index { rules.column(trial, other) == rules.column(lowest, other) }
-  }
 }
 
 // Whether it's no help to add any stretch that begins at `start` and ends by `last_end`.

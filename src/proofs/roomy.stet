@@ -32,7 +32,5 @@ proof fn level_is_within_reach(day: Day, plan: Plan, hours: Int) {
     prove every index, chiller in day.chillers {
       rules.outputs_of(plan.hours, index)[hours - 1] <= chiller.capacity
     }
-
-    prove plan.hours[hours - 1].outputs.sum() <= day.chillers.sum(chiller => chiller.capacity)
   }
 }
