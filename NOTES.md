@@ -60,7 +60,7 @@ None.
 - A full server says `busy`. A connection that's idle between calls keeps its place, for up to 60 s.
   So does one whose client has gone, until a plan can't be sent to it or its search ends.
 - The search ends at about 1,000 tank levels, or fewer if it's crowded, even with time to spare. The
-  levels span the tank, but no more of it than a roomy tank needs, or than the reserve if that's more.
+  levels span the tank, up to the smallest capacity that's roomy, or up to the reserve if that's more.
 - Calls share the cores alike, a slice at a time, and a slice can take a second. So among long calls,
   a short one's search may not finish. Its first plan and its deadline aren't affected.
 - The search stops 20 ms before the deadline, or halfway to one that's under 40 ms.
