@@ -34,41 +34,20 @@ None.
     deadline or a shutdown cuts one short.
 
 ## Other rules
-- A better plan has less shortfall, then less of the reserve missing, then a lower cost. So a
-  stream's cost can rise, but only in a plan that gains on one of the first two.
-- A plan whose only gain is a lower cost is sent if it saves at least `min_saving` on the last plan that
-  was sent, and is otherwise skipped. A skipped plan is never sent later, even as the call ends.
-- When `min_saving` skipped the best possible plan, `done` says `search_limit`.
-- A plan that one more run has improved has the `tank_step` of the search that came just before it.
-- `min_saving` doesn't change what the search finds, or when. It doesn't end a search early.
-- Demand goes unserved only in an hour that ends with the tank empty. Cold is never held back for a
-  later hour's customers, or for the reserve.
-- The reserve is a goal for the end of the last hour. No call is refused for missing it, cold above it
-  is worth nothing, and the first plan doesn't try for it.
-- A running chiller makes at least its `min_output`, or one unit if that's left out.
-- A breakdown is known in advance, so a chiller isn't started if one would cut its run short, even on
-  a day with an `open_end`.
-- A chiller that has made up its minimum may stop, or carry on with no new one. A breakdown ends a run
-  from before the day at its first down hour, even hour 0, and nothing more is owed.
-- If the owed hours alone, at each chiller's lowest output, would overflow the tank, the only answer
-  is `no_plan`, whatever the deadline. It names the first hour that would overflow.
-- An open-ended plan needn't leave room in the tank for what it still owes, so the next call may be
-  told `no_plan`.
-- A plan's `running_hours` are beside its totals, as `plan.running_hours`. They include those from
-  before the day, and stop counting at 100,000.
-- New callers don't wait in line: the listener's `queues_new_callers` is off, so that deadlines hold.
-- A full server says `busy`. A connection that's idle between calls keeps its place, for up to 60 s.
-  So does one whose client has gone, until a plan can't be sent to it or its search ends.
+- Demand goes unserved only in an hour that ends with the tank empty, so cold is never held back for a
+  later hour's customers.
+- Cold that's left in the tank above the reserve is worth nothing.
+- A plan that `min_saving` skipped is never sent later, even as the call ends.
 - The search ends at about 1,000 tank levels, or fewer if it's crowded, even with time to spare. The
   levels span the tank, up to the smallest capacity that's roomy, or up to the reserve if that's more.
 - Calls share the cores alike, a slice at a time, and a slice can take a second. So among long calls,
   a short one's search may not finish. Its first plan and its deadline aren't affected.
-- The search stops 20 ms before the deadline, or halfway to one that's under 40 ms.
 - The first plan is always made, so a deadline shorter than the millisecond or so that it takes is
   missed by that much.
-- A client may close its sending side and still be answered. So one that has gone is noticed only
-  when a plan is next sent to it, and until then its search goes on.
+- A new caller never waits in line to be admitted, since that could cost it its deadline.
+- A client may close its sending side and still be answered. So one that has gone keeps its place, and
+  its search goes on, until a plan can't be sent to it or the search ends.
+- A silent connection keeps its place for 60 s, between calls or partway through sending one, and is
+  then closed with no message. Waiting for an answer doesn't count as silence.
 - A line that never ends isn't answered. If its client closes its sending side, the connection is
   closed with no message.
-- A connection that's silent for 60 s, between calls or partway through sending one, is closed with no
-  message. Waiting for an answer doesn't count.
