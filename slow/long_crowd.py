@@ -10,7 +10,8 @@ import sys
 import time
 
 sys.path.insert(0, os.path.join(os.path.dirname(__file__), "..", "test"))
-from run import Exchange, make_call, running_server
+from support.calls import make_hard_call
+from support.client import Exchange, running_server
 
 CALLS = 140
 DEADLINE_SECONDS = 120
@@ -35,7 +36,7 @@ def seconds_from_first_plan_to_done(calls):
 
 
 def main():
-    calls = [make_call(seed, DEADLINE_SECONDS * 1000) for seed in range(CALLS)]
+    calls = [make_hard_call(seed, DEADLINE_SECONDS * 1000) for seed in range(CALLS)]
     with running_server(STET_MEMORY="24G"):
         took = sorted(seconds_from_first_plan_to_done(calls))
     late_ms = [round((seconds - DEADLINE_SECONDS) * 1000, 1) for seconds in took]

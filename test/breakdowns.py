@@ -1,10 +1,9 @@
 #!/usr/bin/env python3
 """Lets the built server search breakdown days to their end, which the unoptimized tests have no time
-for. PROGRAM is the server, and PORT is a free port."""
-import random
-from concurrent.futures import ThreadPoolExecutor
-
-from run import Exchange, audit_runs, example, first_overflow, make_ongoing, running_server
+for."""
+from support.audit import first_overflow, is_allowed
+from support.calls import example, make_breakdown_call
+from support.client import Exchange, exchange_all, running_server
 
 
 def summer_breakdown(count, min_run_hours, broken, tank=0, start=0, end=24):
@@ -31,28 +30,6 @@ def working_chillers_cover_a_breakdown():
         assert plans[-1]["shortfall"] == 0, plans[-1]["shortfall"]
 
 
-def make_breakdown_call(seed):
-    """Some hours in which several chillers are down at once, with runs too long to fit in between."""
-    rng = random.Random(seed)
-    hours, count = rng.randint(5, 9), rng.randint(8, 14)
-    broken, down = rng.randint(2, count // 2 + 1), rng.randrange(1, hours - 1)
-    chillers = []
-    for index in range(count):
-        capacity = rng.choice([10, 10, rng.randint(5, 15)])
-        chillers.append({"name": f"C{index}", "capacity": capacity,
-                         "min_output": rng.choice([2, 2, rng.randint(1, capacity)]),
-                         "wh_per_unit": 580 + 10 * index, "min_run_hours": rng.randint(3, hours - 1),
-                         "down_hours": [down, down + 1] if index < broken else []})
-    peak = 10 * (count - broken) + rng.randint(-15, 10)
-    call = {"id": f"breakdown {seed}", "deadline_ms": 600_000, "day": {
-        "demand": [rng.randint(peak * rng.choice([1, 3, 3]) // 4, peak) for _ in range(hours)],
-        "prices": [rng.choice([23, 32, 45]) for _ in range(hours)],
-        "tank": {"capacity": rng.choice([0, 0, rng.randint(1, 20)]), "level": 0},
-        "chillers": chillers,
-    }}
-    return make_ongoing(call) if seed % 3 == 0 else call
-
-
 def shortfall_with(day, least, most):
     """The least shortfall if each hour's production is within these bounds, or None if the tank must
     overflow. Each hour makes all that it can, while leaving room for what later hours have to."""
@@ -77,9 +54,7 @@ def shortfalls_with_one_more_stretch(day, plan):
         for stretch in stretches:
             changed = [row[:index] + [row[index] or hour in stretch] + row[index + 1:]
                        for hour, row in enumerate(runs)]
-            try:
-                audit_runs(day, chiller, [row[index] * chiller["min_output"] for row in changed])
-            except AssertionError:
+            if not is_allowed(day, chiller, [row[index] * chiller["min_output"] for row in changed]):
                 continue
             least, most = ([sum(each[bound] for each, is_on in zip(day["chillers"], row) if is_on)
                             for row in changed] for bound in ("min_output", "capacity"))
@@ -92,10 +67,8 @@ def one_more_run_would_serve_no_more():
     calls = [{**call, "min_saving": min_saving}
              for call in map(make_breakdown_call, range(120)) if first_overflow(call["day"]) is None
              for min_saving in (0, 10**12)]
-    with ThreadPoolExecutor(2) as pool:
-        exchanges = list(pool.map(lambda call: Exchange(call).finish(), calls))
     beaten, short_at_limit = [], 0
-    for exchange in exchanges:
+    for exchange in exchange_all(calls, at_once=2):
         plans, reason = exchange.audit()
         assert reason in ("optimal", "search_limit")
         shortfall = plans[-1]["shortfall"]

@@ -1,188 +1,25 @@
 #!/usr/bin/env python3
 """Tries the built server for what a simulation can't show: real deadlines, load and the largest
-calls. PROGRAM is the server, and PORT is a free port. Every plan is audited as it was received."""
+calls. Every plan is audited as it was received."""
 import json
-import os
-import random
 import socket
-import subprocess
 import time
 from concurrent.futures import ThreadPoolExecutor
-from contextlib import contextmanager
 
-PORT = int(os.environ["PORT"])
-
-# Allows for this script's own threads, and for a machine that's busy with other tests.
-SLACK_SECONDS = 0.25
-
-LOAD_PERCENT = [45, 42, 40, 39, 39, 42, 50, 60, 70, 78, 85, 91,
-                96, 99, 100, 100, 97, 92, 84, 76, 68, 61, 55, 49]
-
-
-def make_call(seed, deadline_ms, chiller_count=32, hours=48):
-    """A hard day: its amounts aren't round, and its chillers can hardly turn down."""
-    rng = random.Random(seed)
-    chillers = []
-    for index in range(chiller_count):
-        capacity = rng.randint(300_000, 1_000_000)
-        chillers.append({
-            "name": f"chiller {index}",
-            "capacity": capacity,
-            "min_output": capacity * 9 // 10,
-            "wh_per_unit": rng.randint(550, 900),
-            "min_run_hours": rng.randint(2, 6),
-            "down_hours": rng.sample(range(hours), rng.choice([0, 0, 0, 2])),
-        })
-    total = sum(chiller["capacity"] for chiller in chillers)
-    return {"id": f"call {seed}", "deadline_ms": deadline_ms, "day": {
-        "demand": [total * LOAD_PERCENT[hour % 24] // 120 for hour in range(hours)],
-        "prices": [LOAD_PERCENT[hour % 24] // 3 + rng.randint(5, 15) for hour in range(hours)],
-        "tank": {"capacity": 2 * total, "level": total // 7},
-        "chillers": chillers,
-    }}
-
-
-def make_awkward_call(seed, deadline_ms):
-    """Any day within the limits, leaning toward small tanks, long runs and prices below 0."""
-    rng = random.Random(seed)
-    hours = rng.choice([48, 24, rng.randint(1, 48)])
-    largest = rng.choice([1_000_000, 9973, 17])
-    longest_run = rng.choice([48, hours, 12, 4])
-    chillers = []
-    for index in range(rng.choice([32, rng.randint(1, 32), rng.randint(0, 8)])):
-        capacity = rng.randint(1, largest)
-        chillers.append({
-            "name": f"{rng.randrange(100)} \"\u0645\u0628\u0631\u062f\"\n{index}",
-            "capacity": capacity,
-            "min_output": rng.choice([capacity, 1, rng.randint(1, capacity)]),
-            "wh_per_unit": rng.randint(1, 10_000),
-            "min_run_hours": rng.randint(1, longest_run),
-            "down_hours": rng.choices(range(hours), k=rng.choice([0, 0, 1, 3])),
-        })
-    total = sum(chiller["capacity"] for chiller in chillers)
-    tank = rng.choice([0, 1, rng.randint(0, largest), rng.randint(0, 3 * total), 100_000_000])
-    peak = rng.choice([largest, total // 2, total, 3 * total])
-    dearest = rng.choice([100_000, 50, 1])
-    cheapest = rng.choice([-100_000, -dearest, 0])
-    return {"id": f"awkward {seed}", "deadline_ms": deadline_ms, "day": {
-        "demand": [rng.randint(0, peak) if rng.randrange(5) else 0 for _ in range(hours)],
-        "prices": [rng.randint(cheapest, dearest) for _ in range(hours)],
-        "tank": {"capacity": tank, "level": rng.choice([0, tank, rng.randint(0, tank)])},
-        "chillers": chillers,
-    }}
-
-
-def make_ongoing(call):
-    """Gives the call a reserve, running chillers and perhaps an open end. It may have no plan."""
-    rng, day = random.Random(call["id"]), call["day"]
-    day["open_end"] = rng.choice([False, True])
-    day["tank"]["reserve"] = rng.randint(0, day["tank"]["capacity"])
-    for chiller in day["chillers"]:
-        chiller["running_hours"] = rng.choice([0, 0, rng.randint(1, chiller["min_run_hours"]), 100_000])
-    return call
-
-
-def first_overflow(day):
-    """The first hour in which the owed hours alone would overflow the tank, or None."""
-    level, owing = day["tank"]["level"], [c for c in day["chillers"] if c.get("running_hours")]
-    for hour, demand in enumerate(day["demand"]):
-        owing = [c for c in owing
-                 if c["running_hours"] + hour < c["min_run_hours"] and hour not in c["down_hours"]]
-        level = max(level + sum(chiller["min_output"] for chiller in owing) - demand, 0)
-        if level > day["tank"]["capacity"]:
-            return hour
-    return None
-
-
-def audit_plan(day, plan):
-    level = day["tank"]["level"]
-    assert len(plan["hours"]) == len(day["demand"])
-    for hour, demand, price in zip(plan["hours"], day["demand"], day["prices"]):
-        level += hour["tank_change"]
-        assert 0 <= level == hour["tank_level"] <= day["tank"]["capacity"]
-        assert sum(hour["outputs"]) == hour["produced"] == hour["served"] + hour["tank_change"]
-        assert 0 <= hour["served"] <= demand == hour["served"] + hour["shortfall"]
-        assert hour["shortfall"] == 0 or level == 0
-        assert hour["shortfall"] == 0 or all(output in (0, chiller["capacity"])
-                                             for output, chiller in zip(hour["outputs"], day["chillers"]))
-        assert hour["cost"] == sum(price * output * chiller["wh_per_unit"]
-                                   for output, chiller in zip(hour["outputs"], day["chillers"]))
-    assert plan["reserve_missing"] == max(day["tank"].get("reserve", 0) - level, 0)
-    for total in ("cost", "shortfall"):
-        assert plan[total] == sum(hour[total] for hour in plan["hours"])
-    assert plan["running_hours"] == [
-        audit_runs(day, chiller, [hour["outputs"][index] for hour in plan["hours"]])
-        for index, chiller in enumerate(day["chillers"])]
-
-
-def audit_runs(day, chiller, outputs):
-    """Returns the running hours that these outputs leave the chiller with."""
-    down_hours, length = chiller.get("down_hours", []), chiller.get("running_hours", 0)
-    for hour, output in enumerate(outputs):
-        if output:
-            assert chiller["min_output"] <= output <= chiller["capacity"] and hour not in down_hours
-        elif 0 < length < chiller["min_run_hours"]:
-            assert length > hour and hour in down_hours  # It began before the day, and broke down.
-        length = length + 1 if output else 0
-    if 0 < length < chiller["min_run_hours"]:
-        assert length > len(outputs) or day.get("open_end")
-    return min(length, 100_000)
-
-
-def score(totals):
-    return totals["shortfall"], totals["reserve_missing"], totals["cost"]
-
-
-def is_worth_sending(call, plan, last_sent):
-    return (score(plan)[:2] < score(last_sent)[:2]
-            or last_sent["cost"] - plan["cost"] >= call.get("min_saving", 0))
-
-
-class Exchange:
-    """One call, on a connection of its own."""
-
-    def __init__(self, call):
-        self.call = call
-        self.socket = socket.create_connection(("127.0.0.1", PORT), timeout=60)
-        line = json.dumps(call).encode() + b"\n"
-        self.sent_at = time.monotonic()
-        self.socket.sendall(line)
-
-    def finish(self):
-        self.socket.shutdown(socket.SHUT_WR)  # A client that has no more to say is still answered.
-        with self.socket, self.socket.makefile("rb") as stream:
-            self.received = stream.read()
-        self.seconds = time.monotonic() - self.sent_at
-        return self
-
-    def audit(self):
-        """Checks the whole stream, and returns its plans and the reason that it ended."""
-        *messages, done = map(json.loads, self.received.splitlines())
-        assert all(message["id"] == self.call["id"] for message in messages + [done])
-        names = [chiller["name"] for chiller in self.call["day"]["chillers"]]
-        assert all(message["chillers"] == names for message in messages)
-        plans = [message["plan"] for message in messages if message["type"] == "plan"]
-        for plan in plans:
-            audit_plan(self.call["day"], plan)
-        scores = [score(plan) for plan in plans]
-        assert all(later < earlier for earlier, later in zip(scores, scores[1:]))
-        assert all(is_worth_sending(self.call, later, earlier) for earlier, later in zip(plans, plans[1:]))
-        assert scores[-1] == score(done)
-        steps = [message["tank_step"] for message in messages[1:]]
-        assert steps == sorted(steps, reverse=True)
-        assert self.seconds < self.call["deadline_ms"] / 1000 + SLACK_SECONDS, self.seconds
-        return plans, done["reason"]
+from support.audit import audit_runs, first_overflow, is_worth_sending, score
+from support.calls import example, make_awkward_call, make_hard_call, make_ongoing
+from support.client import SLACK_SECONDS, Exchange, connect, exchange_all, running_server
 
 
 def largest_plant_improves_until_its_deadline():
-    plans, reason = Exchange(make_call(1, 1000)).finish().audit()
+    plans, reason = Exchange(make_hard_call(1, 1000)).finish().audit()
     assert reason == "deadline" and len(plans) >= 2
     assert plans[-1]["shortfall"] == 0 and plans[-1]["cost"] < 0.97 * plans[0]["cost"]
 
 
 def a_call_ends_just_before_its_deadline():
     """A busy machine may hold up some of these, but can't make one early. So there's no slack."""
-    exchanges = [Exchange(make_call(seed, 100)).finish() for seed in range(15)]
+    exchanges = [Exchange(make_hard_call(seed, 100)).finish() for seed in range(15)]
     assert all(exchange.audit()[1] == "deadline" for exchange in exchanges)
     seconds = sorted(exchange.seconds for exchange in exchanges)
     assert 0.079 <= seconds[0] and seconds[4] < 0.100, seconds
@@ -190,7 +27,7 @@ def a_call_ends_just_before_its_deadline():
 
 def largest_plant_reaches_its_reserve():
     """Its coarse sweeps fall short of the reserve, so the search is left to run to its limit."""
-    call = make_ongoing(make_call(1, 600_000))
+    call = make_ongoing(make_hard_call(1, 600_000))
     call["day"]["tank"]["reserve"] = call["day"]["tank"]["capacity"] // 2 + 1
     plans, _ = Exchange(call).finish().audit()
     assert plans[0]["reserve_missing"] > 0 and score(plans[-1])[:2] == (0, 0)
@@ -212,18 +49,14 @@ def largest_numbers_are_exact():
 def awkward_days_get_workable_plans():
     """The built server reaches much finer sweeps than the unoptimized tests have time for."""
     calls = [make_awkward_call(seed, 200) for seed in range(150)]
-    with ThreadPoolExecutor(3) as pool:
-        exchanges = list(pool.map(lambda call: Exchange(call).finish(), calls))
-    improved = [exchange for exchange in exchanges if len(exchange.audit()[0]) >= 2]
+    improved = [exchange for exchange in exchange_all(calls, at_once=3) if len(exchange.audit()[0]) >= 2]
     assert len(improved) >= len(calls) // 2
 
 
 def ongoing_days_get_workable_plans_unless_they_have_none():
     calls = [make_ongoing(make_awkward_call(seed, 200)) for seed in range(150)]
-    with ThreadPoolExecutor(3) as pool:
-        exchanges = list(pool.map(lambda call: Exchange(call).finish(), calls))
     refused = 0
-    for exchange in exchanges:
+    for exchange in exchange_all(calls, at_once=3):
         hour = first_overflow(exchange.call["day"])
         if hour is None:
             exchange.audit()
@@ -232,11 +65,6 @@ def ongoing_days_get_workable_plans_unless_they_have_none():
             assert error["code"] == "no_plan" and error["message"].endswith(f"hour {hour}")
             refused += 1
     assert 20 <= refused <= 100, refused
-
-
-def example(name):
-    with open(os.path.join(os.path.dirname(__file__), "..", "examples", name)) as file:
-        return {**json.load(file), "deadline_ms": 5000}
 
 
 def the_summer_day_can_begin_and_end_running():
@@ -259,7 +87,7 @@ def the_readme_replans_in_mid_day():
 
 def min_saving_only_leaves_plans_out():
     """These days are short enough for their searches to finish, so each finds the same every time."""
-    calls = [make_ongoing(make_call(seed, 600_000, hours=2)) for seed in range(8)]
+    calls = [make_ongoing(make_hard_call(seed, 600_000, hours=2)) for seed in range(8)]
     skipped = 0
     for call in calls + [example("summer.json"), example("replan.json")]:
         found, reason = Exchange(call).finish().audit()
@@ -276,7 +104,7 @@ def min_saving_only_leaves_plans_out():
 
 def each_plan_hands_the_plant_to_the_next_call():
     """Two days of the largest plant, planned a few hours at a time, and audited as one."""
-    call = make_ongoing(make_call(6, 100))
+    call = make_ongoing(make_hard_call(6, 100))
     day = {**call["day"], "open_end": True}
     for chiller in day["chillers"]:
         chiller["down_hours"] = []
@@ -293,19 +121,17 @@ def each_plan_hands_the_plant_to_the_next_call():
         tank = {**tank, "level": followed[-1]["tank_level"]}
         chillers = [{**chiller, "running_hours": hours}
                     for chiller, hours in zip(chillers, plans[-1]["running_hours"])]
-    for index, chiller in enumerate(day["chillers"]):
-        outputs = [hour["outputs"][index] for hour in followed]
-        assert audit_runs(day, chiller, outputs) == chillers[index]["running_hours"]
+    audit_runs(day, followed, [chiller["running_hours"] for chiller in chillers])
 
 
 def a_crowd_of_calls_all_meet_their_deadlines():
     """This has to follow a long call, since only then would the listener pace new callers."""
-    calls = [make_call(seed, 4000) for seed in range(40)]
+    calls = [make_hard_call(seed, 4000) for seed in range(40)]
     with ThreadPoolExecutor(len(calls)) as pool:
         crowd = pool.map(lambda call: Exchange(call).finish(), calls)
         time.sleep(1)
-        urgent = Exchange(make_call(98, 50)).finish()
-        small = Exchange(make_call(99, 2000, chiller_count=4, hours=24)).finish()
+        urgent = Exchange(make_hard_call(98, 50)).finish()
+        small = Exchange(make_hard_call(99, 2000, chiller_count=4, hours=24)).finish()
     urgent.audit()
     assert len(small.audit()[0]) >= 2, "the crowd kept a late call from being searched"
     for exchange in crowd:
@@ -313,15 +139,15 @@ def a_crowd_of_calls_all_meet_their_deadlines():
 
 
 def rude_clients_hold_up_nobody():
-    Exchange(make_call(3, 600_000)).socket.close()
-    with socket.create_connection(("127.0.0.1", PORT)) as never_reads:
+    Exchange(make_hard_call(3, 600_000)).socket.close()
+    with connect() as never_reads:
         never_reads.setblocking(False)
-        never_reads.send((json.dumps(make_call(4, 0)).encode() + b"\n") * 2000)
-        Exchange(make_call(5, 50)).finish().audit()
+        never_reads.send((json.dumps(make_hard_call(4, 0)).encode() + b"\n") * 2000)
+        Exchange(make_hard_call(5, 50)).finish().audit()
 
 
 def a_shutdown_ends_a_call_with_its_best_plan(server):
-    exchange = Exchange(make_call(2, 600_000))
+    exchange = Exchange(make_hard_call(2, 600_000))
     time.sleep(0.3)
     server.terminate()
     assert exchange.finish().audit()[1] == "shutdown"
@@ -365,25 +191,14 @@ def a_shutdown_interrupts_long_slices(server):
 
 def a_full_server_refuses_only_the_newcomer():
     """The server has memory for four connections."""
-    admitted = [Exchange(make_call(seed, 1500)) for seed in range(4)]
+    admitted = [Exchange(make_hard_call(seed, 1500)) for seed in range(4)]
     for exchange in admitted:
         assert exchange.socket.recv(1, socket.MSG_PEEK)
-    refused = Exchange(make_call(4, 0)).finish()
+    refused = Exchange(make_hard_call(4, 0)).finish()
     assert refused.received == b'{"type":"error","code":"busy","message":"the server is full"}\n'
     with ThreadPoolExecutor(len(admitted)) as pool:
         assert all(done.audit()[1] == "deadline" for done in pool.map(Exchange.finish, admitted))
-    Exchange(make_call(4, 0)).finish().audit()
-
-
-@contextmanager
-def running_server(**settings):
-    command = [os.environ["PROGRAM"], "--listen", f"127.0.0.1:{PORT}"]
-    with subprocess.Popen(command, stdout=subprocess.PIPE, env={**os.environ, **settings}) as server:
-        try:
-            assert server.stdout.readline().startswith(b"listening on")
-            yield server
-        finally:
-            server.kill()
+    Exchange(make_hard_call(4, 0)).finish().audit()
 
 
 def main():
