@@ -12,6 +12,11 @@ test "a chiller has no breakdowns and can make a single unit, unless the call sa
   expect parsed.min_output == 1 and parsed.down_hours.is_empty()
 }
 
+test "a day has no reserve, open end or running chillers, unless the call says otherwise" {
+  day = parse_call(call).day
+  expect day.tank.reserve == 0 and not day.open_end and day.chillers[0].running_hours == 0
+}
+
 expect complaint("[0,4]", "[0,-4]") == `"day.demand[1]": must be 0 to 100000000`
 expect complaint("[0,4]", "[0,4.5]") == `"day.demand[1]": must be a whole number`
 expect complaint("[0,4]", "[]") == `"day": demand must cover 1 to 48 hours`

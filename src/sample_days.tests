@@ -1,8 +1,63 @@
-// Days for the planners' tests.
+// Days for the tests: first those that are written by hand, and then the random ones.
+import json
 import random
-import ./day { Chiller, Day, Tank }
+import ./day { Chiller, Day, Price, Tank, Units }
 import ./owed
 import ./plan { Schedule, settle }
+import ./protocol { Call }
+
+// Cheap at night and dear by day, with a tank that can hold most of the day's demand.
+pub const small_day = Day {
+  demand: [0, 0, 4, 4],
+  prices: [10, 10, 40, 40],
+  tank: Tank { capacity: 6, level: 0 },
+  chillers: [Chiller { name: "A", capacity: 5, min_output: 2, wh_per_unit: 100, min_run_hours: 2 }],
+}
+
+// Its amounts are too fine for any sweep to reach single units.
+pub const odd_day = Day {
+  demand: [0, 100_003],
+  prices: [1, 2],
+  tank: Tank { capacity: 500_000, level: 0 },
+  chillers: [
+    Chiller { name: "A", capacity: 90_000, min_output: 20_000, wh_per_unit: 1, min_run_hours: 2 },
+  ],
+}
+
+pub const no_tank = Tank { capacity: 0, level: 0 }
+
+// A day for one chiller of 4 to 10 units, with a minimum run of 3 hours.
+pub fn one_chiller_day(
+  demand: [Units],
+  tank: Tank,
+  prices: [Price] = [10, 10, 10],
+  running_hours: Int = 0,
+  down_hours: [Int] = [],
+  open_end: Bool = false,
+) -> Day {
+  chiller = Chiller {
+    name: "A",
+    capacity: 10,
+    min_output: 4,
+    wh_per_unit: 100,
+    min_run_hours: 3,
+    down_hours,
+    running_hours,
+  }
+
+  Day { demand, prices, tank, chillers: [chiller], open_end }
+}
+
+pub const summer_call: [u8] = embed "../examples/summer.json"
+const replan_call: [u8] = embed "../examples/replan.json"
+
+// The days of the README's two calls.
+pub fn summer_day() -> Day { json.decode<Call>(summer_call).day }
+pub fn replan_day() -> Day { json.decode<Call>(replan_call).day }
+
+pub fn with_capacity(day: Day, capacity: Int) -> Day {
+  Day { ..day, tank: Tank { ..day.tank, capacity } }
+}
 
 // A day that's small enough to solve by trying everything. It may have no tank or no chillers,
 // prices that tie or are negative, breakdowns, and more demand than the plant can meet.
