@@ -4,22 +4,52 @@ import ./merit_model
 import ./model
 import ./owed
 import ./plan { Plan, settle }
-import ./sample_days { among_broken_chillers, awkward_day, scaled, tight_day, tiny_day }
+import ./sample_days { among_broken_chillers, awkward_day, odd_day, scaled, tight_day, tiny_day }
 
-// Runs a search to its end, or for that many slices, and checks each thing that it finds.
-fn searched(day: Day, max_slices: Int = Int.max_value()) -> Search {
-  var search = Search(day, settle(day, follow_demand(day)))
-  var last = settle(day, follow_demand(day)).score(), last_step = Int.max_value()
-  for _ in 0..max_slices {
-    if search.progress is :optimal | :exhausted { break }
+// Where a search stopped, and each plan on the way there, from the first plan on.
+data Trail { search: Search, plans: List<Plan> }
+
+// Runs a search to its end, and checks each thing that it finds. Before each slice, `should_stop`
+// is given the search and how many slices it has done.
+fn search_until(day: Day, should_stop: fn(Search, Int) -> Bool) -> Trail {
+  first = settle(day, follow_demand(day))
+  var search = Search(day, first), plans: List<Plan> = [first]
+  var slices = 0, last = first.score(), last_step = Int.max_value()
+  while search.progress is not :optimal | :exhausted and not should_stop(search, slices) {
+    slices += 1
     found = search.advance(day) else continue
-    expect settle(day, found.schedule).score() == found.score
+    plan = settle(day, found.schedule)
+    expect plan.score() == found.score
     expect found.score < last and found.tank_step <= last_step
     (last, last_step) = (found.score, found.tank_step)
+    plans.push(plan)
   }
 
   expect search.best == last
-  search
+  Trail { search, plans }
+}
+
+// The search at its end, or after that many slices.
+fn searched(day: Day, max_slices: Int = Int.max_value()) -> Search {
+  search_until(day, (_, slices) => slices == max_slices).search
+}
+
+// Every plan that a call for this day would be sent.
+fn streamed_plans(day: Day) -> List<Plan> { search_until(day, (_, _) => false).plans }
+
+// What a search has found when it first finishes a sweep at the finest step, and its repairs.
+fn best_after_one_finest_sweep(day: Day) -> Score {
+  var finest: Resolution? = none
+  trail = search_until(day, (search, _) => {
+    :sweeping(sweep) = search.progress else return false
+    if finest is none and sweep.resolution.tank_step == finest_step(day) {
+      finest = sweep.resolution
+    }
+
+    finest is not none and finest != sweep.resolution
+  })
+
+  trail.search.best
 }
 
 test "the search ends with the model's best score" {
@@ -31,19 +61,6 @@ test "the search ends with the model's best score" {
     expect search.progress is :optimal
     expect search.best == model.best_score(day)
   }
-}
-
-// What a search has found when it first finishes a sweep at the finest step.
-fn best_after_one_finest_sweep(day: Day) -> Score {
-  var search = Search(day, settle(day, follow_demand(day)))
-  var finest: Resolution? = none
-  while search.progress is :sweeping(sweep) | :repairing(sweep)
-      and sweep.resolution == (finest else sweep.resolution) {
-    if sweep.resolution.tank_step == finest_step(day) { finest = sweep.resolution }
-    _ = search.advance(day)
-  }
-
-  search.best
 }
 
 test "a crowded search widens until it has the best plan, and only then calls it optimal" {
@@ -104,16 +121,7 @@ test "a reserve that's the day's only odd amount is met exactly" {
 }
 
 test "a search that can't reach single units doesn't call its plan optimal" {
-  day = Day {
-    demand: [0, 100_003],
-    prices: [1, 2],
-    tank: Tank { capacity: 500_000, level: 0 },
-    chillers: [
-      Chiller { name: "A", capacity: 90_000, min_output: 20_000, wh_per_unit: 1, min_run_hours: 2 },
-    ],
-  }
-
-  search = searched(day)
+  search = searched(odd_day)
   expect search.progress is :exhausted
   expect search.best.shortfall == 0
   expect 120_003 <= search.best.cost < 120_003 + 1024  // within the last tank step of the best
@@ -165,17 +173,6 @@ test "a search of a large, awkward day only finds workable plans, each better th
     search = searched(awkward_day(u64(seed), is_ongoing), max_slices: 4)
     expect search.best_conceivable <= search.best
   }
-}
-
-// Every plan that a call for this day would be sent.
-fn streamed_plans(day: Day) -> List<Plan> {
-  var plans: List<Plan> = [settle(day, follow_demand(day))]
-  var search = Search(day, plans[0])
-  while search.progress is :sweeping(_) | :repairing(_) {
-    if search.advance(day) is some(found) { plans.push(settle(day, found.schedule)) }
-  }
-
-  plans
 }
 
 // The rest of the day, from where following the plan for that many hours leaves the plant.
