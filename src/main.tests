@@ -4,7 +4,7 @@ import tasks
 import server/scenarios { write_bytes }
 import ./client { answer_in, ask, call_for, exchange, line_of }
 import ./day { Chiller, Day }
-import ./sample_days { small_day }
+import ./sample_days { small_day, tied_day }
 import ./score { Score }
 
 pub fn with_server(scenario: fn()) {
@@ -57,6 +57,24 @@ test "a bad line is refused, and closes the connection" with scenarios {
     expect reply.bytes()
       == `{"type":"error","code":"bad_call","message":"\"id\": is needed"}` + "\n"
     expect reply.is_closed()
+  })
+}
+
+test "a blank line is refused after the call before it is answered, and ends the connection"
+    with scenarios {
+  line = line_of(call_for(tied_day, deadline_ms: 10_000))
+  refusal = `{"type":"error","code":"bad_call","message":"must be JSON, but is empty"}` + "\n"
+  with_server(() => {
+    reply = write_bytes("a", line + "\n" + line, 1s)
+    expect reply.bytes() == exchange("b", line) + refusal
+    expect reply.is_closed()
+  })
+}
+
+test "a call may end in a carriage return and a newline" with scenarios {
+  call = call_for(tied_day, deadline_ms: 10_000)
+  with_server(() => {
+    expect answer_in(exchange("a", line_of(call).trim() + "\r\n").lines(), call) == ask(call)
   })
 }
 

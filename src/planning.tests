@@ -5,7 +5,9 @@ import ./day { Chiller, Day, Tank }
 import ./main { with_server }
 import ./model
 import ./plan { Plan }
-import ./sample_days { no_tank, one_chiller_day, small_day, summer_day, tiny_day, with_capacity }
+import ./sample_days {
+  breakdown_day, no_tank, one_chiller_day, small_day, summer_day, tied_day, tiny_day, with_capacity,
+}
 import ./score { Score }
 
 fn Plan.outputs(self) -> List<List<Int>> { @hours.map(hour => hour.outputs) }
@@ -40,6 +42,28 @@ test "a plan that serves more is sent even though it costs more" with scenarios 
   })
 }
 
+test "a plant with no chillers serves what its tank holds" with scenarios {
+  tank = Tank { capacity: 10, level: 5, reserve: 2 }
+  day = Day { demand: [3, 4], prices: [10, 10], tank, chillers: [] }
+  with_server(() => {
+    answer = ask(call_for(day, deadline_ms: 10_000))
+    expect answer.outcome() == ([Score { shortfall: 2, reserve_missing: 2 }], :optimal)
+    expect answer.last_plan().hours.map(hour => hour.served) == [3, 2]
+    expect answer.last_plan().running_hours.is_empty()
+
+    hurried = ask(call_for(day, deadline_ms: 0))
+    expect hurried.offers == answer.offers and hurried.reason is :deadline
+  })
+}
+
+test "a tie goes to the chiller that's listed first" with scenarios {
+  with_server(() => {
+    answer = ask(call_for(tied_day, deadline_ms: 10_000))
+    expect answer.outcome() == ([Score { cost: 14_000 }], :optimal)
+    expect answer.last_plan().outputs() == [[10, 4]]
+  })
+}
+
 test "a reserve is made in the cheapest hours, even though it costs more" with scenarios {
   day = one_chiller_day([4, 4, 4], Tank { capacity: 10, level: 0 }, prices: [10, 30, 20])
   with_server(() => {
@@ -62,6 +86,25 @@ test "customers come before the reserve" with scenarios {
     empty = best_plan(one_chiller_day([10, 10, 18], tank))
     expect empty.produced() == [10, 10, 10]
     expect empty.score() == Score { shortfall: 3, reserve_missing: 5, cost: 30_000 }
+  })
+}
+
+test "a reserve that's far out of reach gets all that the plant can make" with scenarios {
+  day = Day {
+    demand: [2, 2],
+    prices: [10, 20],
+    tank: Tank { capacity: 100_000_000, level: 0, reserve: 1000 },
+    chillers: [
+      Chiller { name: "A", capacity: 10, min_output: 4, wh_per_unit: 100, min_run_hours: 1 },
+    ],
+  }
+
+  with_server(() => {
+    answer = ask(call_for(day, deadline_ms: 10_000))
+    expect answer.scores()
+      == [Score { reserve_missing: 1000, cost: 4000 }, Score { reserve_missing: 984, cost: 30_000 }]
+    expect answer.offers.map(offer => offer.plan.produced()) == [[4, 0], [10, 10]]
+    expect answer.offers[1].tank_step == 256 and answer.reason is :optimal
   })
 }
 
@@ -164,6 +207,17 @@ test "a chiller that owes more hours than the day has runs through the last one"
     plan = best_plan(one_chiller_day([0], tank, prices: [10], running_hours: 1))
     expect plan.produced() == [4] and plan.score() == Score { cost: 4000 }
     expect plan.running_hours == [2]
+  })
+}
+
+test "each added run is a plan of its own, whatever min_saving is" with scenarios {
+  set_time_limit(120s)
+  with_server(() => {
+    answer = ask(call_for(breakdown_day(), deadline_ms: 10_000))
+    expect answer.scores().map(score => score.shortfall) == [154, 123, 93, 63, 33, 4, 0]
+    expect answer.offers.map(offer => offer.tank_step) == [none, 16, 16, 16, 16, 16, 16]
+    expect answer.last_plan().cost == 31_090 and answer.reason is :search_limit
+    expect ask(call_for(breakdown_day(), 10_000, min_saving: 1_000_000_000_000)) == answer
   })
 }
 

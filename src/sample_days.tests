@@ -48,6 +48,34 @@ pub fn one_chiller_day(
   Day { demand, prices, tank, chillers: [chiller], open_end }
 }
 
+// The six most efficient of its 13 chillers are down for two hours, and it has no tank.
+pub fn breakdown_day() -> Day {
+  Day {
+    demand: [42, 47, 51, 55, 58, 60, 62, 62, 59],
+    prices: List.filled(9, 1),
+    tank: no_tank,
+    chillers: List.filled_by(13, index => Chiller {
+      name: "{index}",
+      capacity: 10,
+      min_output: 2,
+      wh_per_unit: 58 + index,
+      min_run_hours: 4,
+      down_hours: if index < 6 { [6, 7] } else { [] },
+    }),
+  }
+}
+
+// One hour, and two chillers that differ only in their names.
+pub const tied_day = Day {
+  demand: [14],
+  prices: [10],
+  tank: no_tank,
+  chillers: [
+    Chiller { name: "B", capacity: 10, wh_per_unit: 100, min_run_hours: 1 },
+    Chiller { name: "A", capacity: 10, wh_per_unit: 100, min_run_hours: 1 },
+  ],
+}
+
 pub const summer_call: [u8] = embed "../examples/summer.json"
 const replan_call: [u8] = embed "../examples/replan.json"
 

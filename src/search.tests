@@ -4,7 +4,9 @@ import ./merit_model
 import ./model
 import ./owed
 import ./plan { Plan, settle }
-import ./sample_days { among_broken_chillers, awkward_day, odd_day, scaled, tight_day, tiny_day }
+import ./sample_days {
+  among_broken_chillers, awkward_day, breakdown_day, odd_day, scaled, tight_day, tiny_day,
+}
 
 // Where a search stopped, and each plan on the way there, from the first plan on.
 data Trail { search: Search, plans: List<Plan> }
@@ -128,20 +130,7 @@ test "a search that can't reach single units doesn't call its plan optimal" {
 }
 
 test "a shortfall is repaired as soon as it's found, since a deadline may come before the last sweep" {
-  day = Day {
-    demand: [42, 47, 51, 55, 58, 60, 62, 62, 59],
-    prices: List.filled(9, 1),
-    tank: Tank { capacity: 0, level: 0 },
-    chillers: List.filled_by(13, index => Chiller {
-      name: "{index}",
-      capacity: 10,
-      min_output: 2,
-      wh_per_unit: 58 + index,
-      min_run_hours: 4,
-      down_hours: if index < 6 { [6, 7] } else { [] },
-    }),
-  }
-
+  day = breakdown_day()
   expect searched(day, max_slices: 1).best.shortfall > 0
   search = searched(day, max_slices: 6)
   expect search.best.shortfall == 0 and search.progress is :sweeping(_)

@@ -3,12 +3,13 @@
 calls. Every plan is audited as it was received."""
 import json
 import socket
+import subprocess
 import time
 from concurrent.futures import ThreadPoolExecutor
 
-from support.audit import audit_runs, first_overflow, is_worth_sending, score
+from support.audit import audit_answer, audit_runs, first_overflow, is_worth_sending, score
 from support.calls import example, make_awkward_call, make_hard_call, make_ongoing
-from support.client import SLACK_SECONDS, Exchange, connect, exchange_all, running_server
+from support.client import PORT, PROGRAM, SLACK_SECONDS, Exchange, connect, exchange_all, running_server
 
 
 def largest_plant_improves_until_its_deadline():
@@ -146,6 +147,32 @@ def rude_clients_hold_up_nobody():
         Exchange(make_hard_call(5, 50)).finish().audit()
 
 
+def a_last_line_that_never_ends_is_not_answered():
+    call = {"id": "tie", "deadline_ms": 10_000, "day": {
+        "demand": [14],
+        "prices": [10],
+        "tank": {"capacity": 0, "level": 0},
+        "chillers": [{"name": name, "capacity": 10, "min_output": 1, "wh_per_unit": 100, "min_run_hours": 1}
+                     for name in "BA"],
+    }}
+    line = json.dumps(call).encode()
+    for line_end in (b"\n", b"\r\n"):
+        with connect() as connection, connection.makefile("rb") as stream:
+            connection.sendall(line + line_end + line)
+            connection.shutdown(socket.SHUT_WR)
+            plans, reason = audit_answer(call, [json.loads(received) for received in stream])
+        assert [score(plan) for plan in plans] == [(0, 0, 14_000)] and reason == "optimal"
+
+
+def a_bad_start_exits_without_listening():
+    """A server is already running on PORT."""
+    no_address = subprocess.run([PROGRAM], capture_output=True, timeout=30)
+    assert no_address.returncode == 2 and b"--listen is needed" in no_address.stderr
+    in_use = subprocess.run([PROGRAM, "--listen", f"127.0.0.1:{PORT}"], capture_output=True, timeout=30)
+    assert in_use.returncode == 1
+    assert all(b"listening on" not in ended.stdout + ended.stderr for ended in (no_address, in_use))
+
+
 def a_shutdown_ends_a_call_with_its_best_plan(server):
     exchange = Exchange(make_hard_call(2, 600_000))
     time.sleep(0.3)
@@ -215,6 +242,8 @@ def main():
         each_plan_hands_the_plant_to_the_next_call()
         a_crowd_of_calls_all_meet_their_deadlines()
         rude_clients_hold_up_nobody()
+        a_last_line_that_never_ends_is_not_answered()
+        a_bad_start_exits_without_listening()
         a_shutdown_ends_a_call_with_its_best_plan(server)
     with running_server(STET_CORES="1") as server:
         a_shutdown_interrupts_long_slices(server)
