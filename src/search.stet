@@ -6,27 +6,17 @@ import ./dispatch { turned_down, turned_up }
 import ./outlook { Outlook }
 import ./plan { Plan, Schedule, settle }
 import ./repair { with_one_more_run }
+import ./resolution { coarsest, divides_amounts, finest_step, refined }
 import ./rules
 import ./score { Score }
-import ./sweep { Choices, Found, Resolution, Sweep }
-
-const first_levels = 4
-const first_width = 4
-
-// These bound the time that one step of a sweep takes.
-const max_levels = 1024
-const max_width = 256
-const max_candidates = 1 << 15
-
-// This bounds a sweep's memory, most of which is the choices that it remembers, at 8 bytes each.
-const max_choices = 8 << 20
+import ./sweep { Choices, Found, Sweep }
 
 // This is a few milliseconds' work. But a slice only ends between steps, and one step of a fine
 // sweep can take a second if many plans tie.
 const choices_per_slice = 50_000
 
 // `repairing` holds the sweep that has just ended. `optimal` means that no better plan exists, and
-// `exhausted` that the limits above allow no finer sweep, and that there's nothing left to repair.
+// `exhausted` that no finer sweep is allowed, and that there's nothing left to repair.
 pub type Progress = sweeping(Sweep) | repairing(Sweep) | optimal | exhausted
 
 pub type Search {
@@ -158,68 +148,4 @@ fn Search.after_sweep(self, day: Day, sweep: Sweep) -> Progress {
   if not @to_repair.is_empty() { return :repairing(sweep) }
   resolution = refined(day, sweep.resolution, sweep.was_crowded) else return :exhausted
   :sweeping(Sweep(day, resolution, @best))
-}
-
-spec fn divides_amounts(day: Day, step: Int) -> Bool {
-  divides(step, day.tank.capacity)
-    and divides(step, day.tank.level)
-    and divides(step, day.tank.reserve)
-    and (every demand in day.demand { divides(step, demand) })
-    and every chiller in day.chillers {
-      divides(step, chiller.capacity) and divides(step, chiller.min_output)
-    }
-}
-
-spec fn divides(step: Int, amount: Int) -> Bool { amount == 0 or (step > 0 and amount % step == 0) }
-
-// The greatest number that divides all of the amounts.
-fn common_divisor(amounts: [Int]) -> Int {
-  require amounts.all(amount => amount >= 0)
-  claim every amount in amounts { divides(result, amount) }
-
-  var divisor = 0
-  for at, amount in amounts {
-    next = divisor.gcd(amount)
-    prove every earlier in amounts[..at] { divides(next, earlier) }
-    divisor = next
-  }
-
-  divisor
-}
-
-// The greatest number that divides all of the day's amounts. Once it's settled which chillers run,
-// the rest is a flow problem, so some best plan has only multiples of this.
-fn finest_step(day: Day) -> Int {
-  claim divides_amounts(day, result)
-
-  var amounts: List<Int> = [day.tank.capacity, day.tank.level, day.tank.reserve]
-  amounts.append(day.demand.map(demand => Int(demand)))
-  amounts.append(day.chillers.map(chiller => Int(chiller.capacity)))
-  amounts.append(day.chillers.map(chiller => Int(chiller.min_output)))
-  max(common_divisor(amounts), 1)  // It's 0 if they all are.
-}
-
-// How many bands a sweep needs, from a whole hour's demand unmet up to a full tank.
-fn level_count(day: Day, tank_step: Int) -> Int {
-  peak = day.demand.max() else panic("a day has at least one hour")
-  (day.tank.capacity + peak) / tank_step + 1
-}
-
-fn coarsest(day: Day) -> Resolution {
-  var tank_step = finest_step(day)
-  while level_count(day, tank_step) > first_levels { tank_step *= 2 }
-  Resolution { tank_step, width: first_width }
-}
-
-// Halves the tank step, and doubles the width if the last sweep ran out of room.
-fn refined(day: Day, last: Resolution, was_crowded: Bool) -> Resolution? {
-  room = min(max_candidates, max_choices / (day.hours() * day.chillers.size))
-  halved = max(last.tank_step / 2, finest_step(day))
-  can_halve = level_count(day, halved) <= min(max_levels, room / last.width)
-  tank_step = if can_halve { halved } else { last.tank_step }
-
-  widest = min(max_width, room / level_count(day, tank_step))
-  width = if was_crowded { min(2 * last.width, widest) } else { last.width }
-  next = Resolution { tank_step, width }
-  if next == last { none } else { next }
 }

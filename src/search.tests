@@ -4,6 +4,7 @@ import ./merit_model
 import ./model
 import ./owed
 import ./plan { Plan, settle }
+import ./resolution { Resolution }
 import ./sample_days {
   among_broken_chillers, awkward_day, breakdown_day, odd_day, scaled, tight_day, tiny_day,
 }
@@ -134,25 +135,6 @@ test "a shortfall is repaired as soon as it's found, since a deadline may come b
   expect searched(day, max_slices: 1).best.shortfall > 0
   search = searched(day, max_slices: 6)
   expect search.best.shortfall == 0 and search.progress is :sweeping(_)
-}
-
-test "no sweep is larger than the limits, even for the largest plant" {
-  day = Day {
-    demand: List.filled(48, 99_999_999),
-    prices: List.filled(48, 1),
-    tank: Tank { capacity: 100_000_000, level: 0 },
-    chillers: List.filled_by(each(1, 32), index => {
-      Chiller { name: "{index}", capacity: 1_000_000, wh_per_unit: 1, min_run_hours: 2 }
-    }),
-  }
-
-  was_crowded = each(false, true)
-  var resolution = coarsest(day)
-  loop {
-    candidates = level_count(day, resolution.tank_step) * resolution.width
-    expect candidates <= max_candidates and candidates * 48 * day.chillers.size <= max_choices
-    resolution = refined(day, resolution, was_crowded) else break
-  }
 }
 
 test "a search of a large, awkward day only finds workable plans, each better than the last" {

@@ -8,11 +8,9 @@ import ./duties { Duties }
 import ./frontier { Candidate, Choice, Frontier }
 import ./outlook { Outlook, within_hour }
 import ./plan { Schedule }
+import ./resolution { Resolution }
 import ./rules
 import ./score { Score, unit_unserved }
-
-// `width` is how many unfinished plans are kept for each tank level.
-pub data Resolution { tank_step: Int, width: Int }
 
 // For each step so far, the choice that led to each of its candidates.
 pub type Choices = List<Frozen<List<Choice>>>
