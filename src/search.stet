@@ -6,7 +6,7 @@ import ./dispatch { turned_down, turned_up }
 import ./outlook { Outlook }
 import ./plan { Plan, Schedule, settle }
 import ./repair { with_one_more_run }
-import ./resolution { coarsest, divides_amounts, finest_step, refined }
+import ./resolution { Resolution, coarsest, divides_amounts, finest_step, refined }
 import ./rules
 import ./score { Score }
 import ./sweep { Choices, Found, Sweep }
@@ -15,9 +15,15 @@ import ./sweep { Choices, Found, Sweep }
 // sweep can take a second if many plans tie.
 const choices_per_slice = 50_000
 
-// `repairing` holds the sweep that has just ended. `optimal` means that no better plan exists, and
-// `exhausted` that no finer sweep is allowed, and that there's nothing left to repair.
-pub type Progress = sweeping(Sweep) | repairing(Sweep) | optimal | exhausted
+pub type Progress =
+  | sweeping(Sweep)
+  | repairing(LastSweep)
+  | optimal    // No better plan exists.
+  | exhausted  // No finer sweep is allowed, and there's nothing left to repair.
+
+// All that's needed of a sweep once it has ended, to choose the next one and to give repaired plans
+// their tank step.
+pub data LastSweep { resolution: Resolution, was_crowded: Bool }
 
 pub type Search {
   hour_ends: Frozen<List<Outlook>>,
@@ -74,7 +80,7 @@ pub fn Search.advance(edit self, day: Day) -> Found? {
 
   match @progress {
     :sweeping(sweep) => @continue_sweep(day, sweep)
-    :repairing(sweep) => @repair(day, sweep)
+    :repairing(last) => @repair(day, last)
     :optimal | :exhausted => none
   }
 }
@@ -96,15 +102,37 @@ fn Search.continue_sweep(edit self, day: Day, take sweep: Sweep) -> Found? {
   found
 }
 
-fn Search.repair(edit self, day: Day, take sweep: Sweep) -> Found? {
+fn Search.after_sweep(self, day: Day, sweep: Sweep) -> Progress {
+  // A coarse or crowded sweep never makes a plan optimal, unless that plan meets the lower bound.
+  claim if result is :optimal and @best != @best_conceivable {
+    not sweep.was_crowded and divides_amounts(day, sweep.resolution.tank_step)
+  }
+
+  missed_nothing = sweep.resolution.tank_step == finest_step(day) and not sweep.was_crowded
+  if missed_nothing { return :optimal }
+  @next_work(day, LastSweep { resolution: sweep.resolution, was_crowded: sweep.was_crowded })
+}
+
+// Tries one more run in the latest schedule that's waiting, and drops that one if none helps.
+fn Search.repair(edit self, day: Day, last: LastSweep) -> Found? {
   latest = @to_repair.last() else panic("there's nothing to repair")
   found = with_one_more_run(day, latest, settled(day, latest).shortfall).map(schedule => {
-    Found { schedule, score: settled(day, schedule).score(), tank_step: sweep.resolution.tank_step }
+    Found { schedule, score: settled(day, schedule).score(), tank_step: last.resolution.tank_step }
   })
 
   if found is some(better) { @accept(better) } else { _ = @to_repair.pop() }
-  @progress = @after_sweep(day, sweep)
+  @progress = @next_work(day, last)
   found
+}
+
+// Repairs come before the next sweep, since the deadline may not leave time for that.
+fn Search.next_work(self, day: Day, last: LastSweep) -> Progress {
+  claim if result is :optimal { @best == @best_conceivable }
+
+  if @best == @best_conceivable { return :optimal }
+  if not @to_repair.is_empty() { return :repairing(last) }
+  resolution = refined(day, last.resolution, last.was_crowded) else return :exhausted
+  :sweeping(Sweep(day, resolution, @best))
 }
 
 fn Search.accept(edit self, better: Found) {
@@ -132,20 +160,7 @@ fn settled(day: Day, schedule: Schedule) -> Plan {
 // Keeps just the part that takes most of the memory.
 pub fn Search.into_choices(take self) -> Choices {
   match take @progress {
-    :sweeping(sweep) | :repairing(sweep) => sweep.into_choices()
-    :optimal | :exhausted => []
+    :sweeping(sweep) => sweep.into_choices()
+    :repairing(_) | :optimal | :exhausted => []
   }
-}
-
-fn Search.after_sweep(self, day: Day, sweep: Sweep) -> Progress {
-  // A coarse or crowded sweep never makes a plan optimal, unless that plan meets the lower bound.
-  claim if result is :optimal and @best != @best_conceivable {
-    not sweep.was_crowded and divides_amounts(day, sweep.resolution.tank_step)
-  }
-
-  missed_nothing = sweep.resolution.tank_step == finest_step(day) and not sweep.was_crowded
-  if missed_nothing or @best == @best_conceivable { return :optimal }
-  if not @to_repair.is_empty() { return :repairing(sweep) }
-  resolution = refined(day, sweep.resolution, sweep.was_crowded) else return :exhausted
-  :sweeping(Sweep(day, resolution, @best))
 }
