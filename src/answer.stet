@@ -170,7 +170,7 @@ pub fn answer(edit connection: Connection, call: Call, read_at: MonotonicTime) {
 
     invariant rules.is_feasible(call.day, rules.schedule_of(best))
     invariant if search is some(current) {
-      current.is_for(call.day) and current.best == best.score()
+      current.holds_only_feasible(call.day) and current.best == best.score()
     }
 
     invariant if search is some(current) and current.progress is :optimal | :exhausted {

@@ -4,22 +4,21 @@ import cores
 import ./day { Day }
 import ./plan { Plan }
 import ./rules
-import ./search { Search }
-import ./sweep { Found }
+import ./search { Found, Search }
 
 pub data Slice { search: Search, found: Found? }
 
 // Its search knows its best score. If the one before it kept this day's rules, so does all of this.
 pub spec fn Slice.comes_after(self, day: Day, before: Search?, best: Plan) -> Bool {
   was_sound = if before is some(earlier) {
-    earlier.is_for(day)
+    earlier.holds_only_feasible(day)
   } else {
     rules.is_feasible(day, rules.schedule_of(best))
   }
 
-  is_usable = if @found is some(found) { found.is_for(day) } else { true }
+  is_usable = if @found is some(found) { found.is_fit_to_send(day) } else { true }
   @search.best == (@found?.score else before?.best else best.score())
-    and (not was_sound or (@search.is_for(day) and is_usable))
+    and (not was_sound or (@search.holds_only_feasible(day) and is_usable))
     and @forgets_nothing(day, before, best)
 }
 

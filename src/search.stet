@@ -9,11 +9,20 @@ import ./repair { with_one_more_run }
 import ./resolution { Resolution, coarsest, divides_amounts, finest_step, refined }
 import ./rules
 import ./score { Score }
-import ./sweep { Choices, Found, Sweep }
+import ./sweep { Choices, Proposal, Sweep }
 
 // This is a few milliseconds' work. But a slice only ends between steps, and one step of a fine
 // sweep can take a second if many plans tie.
 const choices_per_slice = 50_000
+
+// A schedule that beats all before it, from a sweep or from a repair. `tank_step` is that of the
+// latest sweep.
+pub data Found { schedule: Schedule, score: Score, tank_step: Int }
+
+// The plant can follow it, and nobody goes short while a running chiller could make more.
+pub spec fn Found.is_fit_to_send(self, day: Day) -> Bool {
+  rules.is_feasible(day, @schedule) and rules.runs_flat_out_when_short(day, @schedule)
+}
 
 pub type Progress =
   | sweeping(Sweep)
@@ -36,9 +45,10 @@ pub type Search {
   to_repair: List<Schedule>,
 }
 
-pub spec fn Search.is_for(self, day: Day) -> Bool {
+// The plant can follow each schedule that's waiting for repair, and each that the sweep has begun.
+pub spec fn Search.holds_only_feasible(self, day: Day) -> Bool {
   (every schedule in @to_repair { rules.is_feasible(day, schedule) })
-    and if @progress is :sweeping(sweep) { sweep.is_for(day) } else { true }
+    and if @progress is :sweeping(sweep) { sweep.keeps_rules(day) } else { true }
 }
 
 // Whether this schedule is still to be repaired, or else needs no repair.
@@ -50,7 +60,7 @@ pub spec fn Search.accounts_for(self, day: Day, schedule: [[Int]]) -> Bool {
 
 pub fn Search.new(day: Day, first: Plan) -> Search {
   claim result.accounts_for(day, rules.schedule_of(first))
-  claim if rules.is_feasible(day, rules.schedule_of(first)) { result.is_for(day) }
+  claim if rules.is_feasible(day, rules.schedule_of(first)) { result.holds_only_feasible(day) }
 
   hour_ends = outlook.at_hour_ends(day)
   best_conceivable = outlook.score_at_start(day, hour_ends)
@@ -65,8 +75,11 @@ pub fn Search.new(day: Day, first: Plan) -> Search {
 
 // Does one slice of work. If that ends in a schedule which beats all before it, returns it.
 pub fn Search.advance(edit self, day: Day) -> Found? {
-  claim if (old self).is_for(day) { @is_for(day) and settle never failed }
-  claim if (old self).is_for(day) and result is some(found) { found.is_for(day) }
+  claim if (old self).holds_only_feasible(day) { @holds_only_feasible(day) and settle never failed }
+  claim if (old self).holds_only_feasible(day) and result is some(found) {
+    found.is_fit_to_send(day)
+  }
+
   claim @best == (result?.score else old @best)
 
   // It only forgets a schedule that might be repaired once it has found one that serves more.
@@ -96,10 +109,24 @@ fn Search.continue_sweep(edit self, day: Day, take sweep: Sweep) -> Found? {
     weighed += sweep.step(day, @hour_ends.value)
   }
 
-  found = sweep.best(day).map(best => sparing_nothing(day, best))
+  found = sweep.best(day).map(best => found_by_sweep(day, best, sweep.resolution.tank_step))
   if found is some(better) { @accept(better) }
   @progress = @after_sweep(day, sweep)
   found
+}
+
+// A sweep takes stocks within one tank step to be alike, so it may leave an hour short while a
+// running chiller could make more. Such a schedule has its outputs set again.
+fn found_by_sweep(day: Day, best: Proposal, tank_step: Int) -> Found {
+  claim result.is_fit_to_send(day)
+  claim if rules.is_feasible(day, best.schedule) { settle never failed }
+
+  if settled(day, best.schedule).spares_nothing_when_short(day) {
+    return Found { schedule: best.schedule, score: best.score, tank_step }
+  }
+
+  schedule = turned_up(day, turned_down(day, best.schedule))
+  Found { schedule, score: settled(day, schedule).score(), tank_step }
 }
 
 fn Search.after_sweep(self, day: Day, sweep: Sweep) -> Progress {
@@ -139,17 +166,6 @@ fn Search.accept(edit self, better: Found) {
   if better.score.shortfall < @best.shortfall { @to_repair.clear() }
   if better.score.shortfall > 0 { @to_repair.push(better.schedule) }
   @best = better.score
-}
-
-// A sweep takes stocks within one tank step to be alike, so it may leave an hour short while a
-// running chiller could make more. Such a schedule has its outputs set again.
-fn sparing_nothing(day: Day, found: Found) -> Found {
-  claim result.is_for(day)
-  claim if rules.is_feasible(day, found.schedule) { settle never failed }
-
-  if settled(day, found.schedule).spares_nothing_when_short(day) { return found }
-  schedule = turned_up(day, turned_down(day, found.schedule))
-  Found { ..found, schedule, score: settled(day, schedule).score() }
 }
 
 // `advance` claims that this never panics.

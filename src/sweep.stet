@@ -26,10 +26,12 @@ pub type Sweep {
 }
 
 // Every unfinished plan that it holds keeps this day's rules so far.
-pub spec fn Sweep.is_for(self, day: Day) -> Bool { are_sound(day, @choices, @candidates.value) }
+pub spec fn Sweep.keeps_rules(self, day: Day) -> Bool {
+  are_sound(day, @choices, @candidates.value)
+}
 
 pub fn Sweep.new(day: Day, resolution: Resolution, to_beat: Score) -> Sweep {
-  claim result.is_for(day)
+  claim result.keeps_rules(day)
 
   start = Candidate {
     stock: day.tank.level,
@@ -51,7 +53,7 @@ pub fn Sweep.into_choices(take self) -> Choices { @choices }
 // Chooses the next chiller's output, and returns how many choices it weighed.
 pub fn Sweep.step(edit self, day: Day, at_hour_ends: [Outlook]) -> Int {
   require not @is_over(day)
-  claim if (old self).is_for(day) { @is_for(day) }
+  claim if (old self).keeps_rules(day) { @keeps_rules(day) }
   claim if old @was_crowded { @was_crowded }
 
   hour = @choices.size / day.chillers.size
@@ -86,33 +88,29 @@ pub fn Sweep.step(edit self, day: Day, at_hour_ends: [Outlook]) -> Int {
   @was_crowded = @was_crowded or step.frontier.was_crowded
   @choices.push(Frozen.of(candidates.map(candidate => candidate.choice)))
   @candidates = Frozen.of(candidates)
-  prove if (old self).is_for(day) { @is_for(day) } by {
+  prove if (old self).keeps_rules(day) { @keeps_rules(day) } by {
     step_is_sound(day, old @choices, old @candidates.value, @choices, @candidates.value)
   }
 
   step.weighed
 }
 
-pub data Found { schedule: Schedule, score: Score, tank_step: Int }
-
-// The plant can follow it, and nobody goes short while a running chiller could make more.
-pub spec fn Found.is_for(self, day: Day) -> Bool {
-  rules.is_feasible(day, @schedule) and rules.runs_flat_out_when_short(day, @schedule)
-}
+// The plant can follow it, but it may leave an hour short while a running chiller could make more.
+pub data Proposal { schedule: Schedule, score: Score }
 
 // The best schedule that the sweep found, or none if it found none that beats `to_beat`.
-pub fn Sweep.best(self, day: Day) -> Found? {
+pub fn Sweep.best(self, day: Day) -> Proposal? {
   require @is_over(day)
-  claim if @is_for(day) and result is some(found) { rules.is_feasible(day, found.schedule) }
+  claim if @keeps_rules(day) and result is some(best) { rules.is_feasible(day, best.schedule) }
 
   if day.chillers.is_empty() { return none }
   position = try @candidates.find_min_by(candidate => candidate.estimate)
   score = @candidates[position].estimate  // With nothing left to choose, it's exact.
-  prove if @is_for(day) { rules.is_feasible(day, traced(day, @choices, position)) } by {
+  prove if @keeps_rules(day) { rules.is_feasible(day, traced(day, @choices, position)) } by {
     finished_is_feasible(day, traced(day, @choices, position), @candidates[position].duties)
   }
 
-  Found { schedule: trace_back(day, @choices, position), score, tank_step: @resolution.tank_step }
+  Proposal { schedule: trace_back(day, @choices, position), score }
 }
 
 // The schedule that led to the candidate at this position in a sweep's last step.
