@@ -6,11 +6,11 @@ import ./baseline
 import ./day { Day }
 import ./helpers { Helpers, Slice }
 import ./leftovers { Leftovers }
-import ./plan { Plan, Schedule, settle }
+import ./plan { Plan, settled }
 import ./protocol { Call, Done, Ending, Message, Offer, send }
 import ./rules
 import ./score { Score }
-import ./search { Search }
+import ./search { Found, Search }
 
 // The search stops this long before the deadline, so that the last message is in time too.
 const wrap_up_time = 20ms
@@ -53,7 +53,7 @@ pub fn answer(edit connection: Connection, call: Call, read_at: MonotonicTime) {
   }
 
   // Before the search goes on, the client has been sent whatever it found that's worth a plan.
-  claim before run_slice(_, _, _, _) {
+  claim before run_slice(_, _, _) {
     last send(_, message) returned _
       and message is :plan(sent)
       and every run_slice returned slice { has_no_news(slice, sent.plan, call.min_saving) }
@@ -69,7 +69,7 @@ pub fn answer(edit connection: Connection, call: Call, read_at: MonotonicTime) {
   }
 
   // The first plan never waits for a search.
-  claim before Helpers.advance(_, _, _) { send returned _ }
+  claim before Helpers.advance(_, _) { send returned _ }
 
   // `done` comes straight after a plan, and repeats its totals and the call's id.
   claim before send(_, message) {
@@ -123,7 +123,7 @@ pub fn answer(edit connection: Connection, call: Call, read_at: MonotonicTime) {
   }
 
   // No slice begins after the search's time is up, and each is given just the time that's left.
-  claim before run_slice(_, _, _, time_left) {
+  claim before run_slice(_, _, time_left) {
     time_left > 0s
       and last Clock.monotonic returned now
       and time_left == rules.search_time(call.deadline_ms) - (now - read_at)
@@ -136,70 +136,52 @@ pub fn answer(edit connection: Connection, call: Call, read_at: MonotonicTime) {
   search_time = allowed - min(wrap_up_time, allowed / 2)
 
   // This is made on the connection's own core, so it never waits in line behind other searches.
-  var best = checked_plan(call.day, baseline.follow_demand(call.day))
-  send(edit connection, offer(call, best, none))
-  var last_sent = best.score()  // It falls behind `best` when a plan is skipped.
+  var last_sent = settled(call.day, baseline.follow_demand(call.day))
+  send(edit connection, plan_message(call, last_sent, none))
 
-  spec var sent_plan = best
-
-  var search: Search? = none
+  var search = Search(last_sent)
   loop {
     invariant every send(_, earlier) returned _ {
-      earlier is :plan(sent) and sent.plan.score() >= last_sent
+      earlier is :plan(sent) and sent.plan.score() >= last_sent.score()
     }
 
-    invariant last send(_, message) returned _
-      and message is :plan(sent)
-      and sent.plan.score() == last_sent
-      and sent.plan == sent_plan
+    invariant last send(_, message) returned _ and message is :plan(sent) and sent.plan == last_sent
 
-    invariant last_sent.shortfall == rules.total_shortfall(call.day, rules.schedule_of(sent_plan))
-    invariant if search is some(current) {
-      current.accounts_for(call.day, rules.schedule_of(sent_plan))
-    } else {
-      sent_plan == best
-    }
+    invariant last_sent.shortfall == rules.total_shortfall(call.day, rules.schedule_of(last_sent))
+    invariant search.accounts_for(call.day, rules.schedule_of(last_sent))
 
-    invariant best.shortfall == last_sent.shortfall
-      and best.reserve_missing == last_sent.reserve_missing
-      and (best.cost == last_sent.cost or 0 < last_sent.cost - best.cost < call.min_saving)
+    invariant search.best.shortfall == last_sent.shortfall
+      and search.best.reserve_missing == last_sent.reserve_missing
+      and (search.best.cost == last_sent.cost
+        or 0 < last_sent.cost - search.best.cost < call.min_saving)
 
     invariant every run_slice returned slice {
-      if slice?.found is some(found) { found.score >= best.score() }
+      if slice?.found is some(found) { found.score >= search.best }
     }
 
-    invariant rules.is_feasible(call.day, rules.schedule_of(best))
-    invariant if search is some(current) {
-      current.holds_only_feasible(call.day) and current.best == best.score()
+    invariant search.holds_only_feasible(call.day)
+    invariant if search.progress is :optimal | :exhausted {
+      last run_slice returned some(slice) and identical(slice.search, search)
     }
 
-    invariant if search is some(current) and current.progress is :optimal | :exhausted {
-      last run_slice returned some(slice) and identical(slice.search, current)
-    }
-
-    proof rules.full_service_is_beyond_repair(call.day, sent_plan)
+    proof rules.full_service_is_beyond_repair(call.day, last_sent)
     time_left = search_time - (Clock.monotonic() - read_at)
-    if ending(search, last_sent, time_left, listener.is_draining()) is some(reason) {
-      Score { shortfall, reserve_missing, cost } = last_sent
-      send(edit connection, :done(Done { id: call.id, reason, shortfall, reserve_missing, cost }))
-      if take search is some(unfinished) { Leftovers.add(unfinished.into_choices()) }
+    if ending(search, last_sent.score(), time_left, listener.is_draining()) is some(reason) {
+      send(edit connection, done_message(call, last_sent, reason))
+      Leftovers.add(search.into_choices())
       return
     }
 
-    slice = run_slice(call.day, search, best, time_left) else continue
-    search = slice.search
-    if slice.found is some(better) {
-      plan = checked_plan(call.day, better.schedule)
-      if plan.score() >= best.score() { panic("the search's schedule is no improvement") }
-      if plan.score() != better.score { panic("the search misjudged its schedule") }
-      if is_worth_sending(plan.score(), last_sent, call.min_saving) {
-        send(edit connection, offer(call, plan, better.tank_step))
-        last_sent = plan.score()
-        spec sent_plan = plan
+    slice = run_slice(call.day, search, time_left) else continue
+    if slice.found is some(found) {
+      plan = checked_plan(call.day, found, search.best)
+      if is_worth_sending(plan.score(), last_sent.score(), call.min_saving) {
+        send(edit connection, plan_message(call, plan, found.tank_step))
+        last_sent = plan
       }
-
-      best = plan
     }
+
+    search = slice.search
   }
 }
 
@@ -218,25 +200,26 @@ spec fn has_no_news(slice: Slice?, sent: Plan, min_saving: Int) -> Bool {
 }
 
 // Why the call should end now, or none if it should go on.
-fn ending(search: Search?, last_sent: Score, time_left: Duration, is_draining: Bool) -> Ending? {
-  match search?.progress {
+fn ending(search: Search, last_sent: Score, time_left: Duration, is_draining: Bool) -> Ending? {
+  match search.progress {
     // `done` has the last sent plan's totals, which aren't optimal if a cheaper plan was skipped.
-    some(:optimal) if search?.best == last_sent => :optimal
-    some(:optimal | :exhausted) => :search_limit
-    some(:sweeping(_) | :repairing(_)) | none => {
+    :optimal if search.best == last_sent => :optimal
+    :optimal | :exhausted => :search_limit
+    :not_begun | :sweeping(_) | :repairing(_) => {
       if time_left <= 0s { :deadline } else if is_draining { :shutdown } else { none }
     }
   }
 }
 
-// Begins or advances the search on a helper thread. Returns none if the time ran out, if the
+// Advances the search on a helper thread. Returns none if the time ran out, if the
 // server began to shut down, or if too much work was waiting for the helpers.
-fn run_slice(day: Day, search: Search?, best: Plan, time_left: Duration) -> Slice? {
-  claim if result is some(slice) { slice.comes_after(day, search, best) }
+fn run_slice(day: Day, search: Search, time_left: Duration) -> Slice? {
+  proved require search.holds_only_feasible(day)
+  claim if result is some(slice) { slice.comes_after(day, search) }
 
   // A slice and its wait in line may take longer than a shutdown allows.
   tasks.limit_waits(time_left, () => {
-    answered = tasks.cancel_when(() => Helpers.advance(day, search, best), wait_for_shutdown)
+    answered = tasks.cancel_when(() => Helpers.advance(day, search), wait_for_shutdown)
     if answered is :ok(some(slice)) { return slice }
     if not listener.is_draining() { _ = tasks.sleep(overload_pause) }
     none
@@ -248,16 +231,22 @@ fn wait_for_shutdown() {
   while not listener.is_draining() and tasks.sleep(shutdown_check_interval) is :woke {}
 }
 
-// Every planner has to prove that its schedule is feasible, and `settle` refuses none that is.
-fn checked_plan(day: Day, schedule: Schedule) -> Plan {
-  proved require rules.is_feasible(day, schedule)
-  claim settle never failed
-  claim rules.schedule_of(result) == schedule
+// The search's scores are only tested, so each is checked here before its plan can be sent.
+fn checked_plan(day: Day, found: Found, to_beat: Score) -> Plan {
+  proved require rules.is_feasible(day, found.schedule)
 
-  settle(day, schedule) catch flaw { panic("a planner's schedule is unworkable: {flaw}") }
+  plan = settled(day, found.schedule)
+  if plan.score() >= to_beat { panic("the search's schedule is no improvement") }
+  if plan.score() != found.score { panic("the search misjudged its schedule") }
+  plan
 }
 
-fn offer(call: Call, plan: Plan, tank_step: Int?) -> Message {
+fn plan_message(call: Call, plan: Plan, tank_step: Int?) -> Message {
   chillers: List<Text> = call.day.chillers.map(chiller => chiller.name)
   :plan(Offer { id: call.id, tank_step, chillers, plan })
+}
+
+fn done_message(call: Call, last_sent: Plan, reason: Ending) -> Message {
+  Score { shortfall, reserve_missing, cost } = last_sent.score()
+  :done(Done { id: call.id, reason, shortfall, reserve_missing, cost })
 }

@@ -2,48 +2,28 @@
 // deadlines needs helpers that it can slow down.
 import cores
 import ./day { Day }
-import ./plan { Plan }
-import ./rules
 import ./search { Found, Search }
 
 pub data Slice { search: Search, found: Found? }
 
-// Its search knows its best score. If the one before it kept this day's rules, so does all of this.
-pub spec fn Slice.comes_after(self, day: Day, before: Search?, best: Plan) -> Bool {
-  was_sound = if before is some(earlier) {
-    earlier.holds_only_feasible(day)
-  } else {
-    rules.is_feasible(day, rules.schedule_of(best))
-  }
-
-  is_usable = if @found is some(found) { found.is_fit_to_send(day) } else { true }
-  @search.best == (@found?.score else before?.best else best.score())
-    and (not was_sound or (@search.holds_only_feasible(day) and is_usable))
-    and @forgets_nothing(day, before, best)
-}
-
-// Its search accounts for what it found, and for all that it did before unless that serves more.
-spec fn Slice.forgets_nothing(self, day: Day, before: Search?, best: Plan) -> Bool {
-  (if @found is some(found) { @search.accounts_for(day, found.schedule) } else { true })
-    and every plan: Plan {
-      schedule = rules.schedule_of(plan)
-      was_known = if before is some(earlier) {
-        earlier.accounts_for(day, schedule)
-      } else {
-        plan == best
-      }
-
-      if was_known and @search.best.shortfall == (before?.best else best.score()).shortfall {
-        @search.accounts_for(day, schedule)
-      }
+// Whether this is what `Search.advance` promises to make of the search as it was before.
+pub spec fn Slice.comes_after(self, day: Day, before: Search) -> Bool {
+  @search.holds_only_feasible(day)
+    and @search.forgets_nothing(day, before)
+    and @search.best == (@found?.score else before.best)
+    and if @found is some(found) {
+      found.is_fit_to_send(day) and @search.accounts_for(day, found.schedule)
+    } else {
+      true
     }
 }
 
 pub port Helpers {
-  // Does one slice of the search, or begins it. Returns none if the caller's time ran out, or if
-  // too much work was waiting.
-  advance(day: Day, search: Search?, best: Plan) within forever -> Slice?
-    claim if result is :ok(some(slice)) { slice.comes_after(day, search, best) }
+  // Does one slice of the search. Returns none if the caller's time ran out, or if too much work
+  // was waiting.
+  advance(day: Day, search: Search) within forever -> Slice?
+    proved require search.holds_only_feasible(day)
+    claim if result is :ok(some(slice)) { slice.comes_after(day, search) }
 }
 
 default Helpers = HelperThreads {}
@@ -51,15 +31,16 @@ default Helpers = HelperThreads {}
 type HelperThreads {}
 
 HelperThreads is Helpers {
-  fn advance(self, day: Day, search: Search?, best: Plan) -> Helpers.advance {
-    :ok(cores.compute(() => next_slice(day, search, best)))
+  fn advance(self, day: Day, search: Search) -> Helpers.advance {
+    :ok(cores.compute(() => next_slice(day, search)))
   }
 }
 
-pub fn next_slice(day: Day, search: Search?, best: Plan) -> Slice {
-  claim result.comes_after(day, search, best)
+pub fn next_slice(day: Day, search: Search) -> Slice {
+  proved require search.holds_only_feasible(day)
+  claim result.comes_after(day, search)
 
-  var next = search else Search(day, best)
+  var next = copy search
   found = next.advance(day)
   Slice { search: next, found }
 }

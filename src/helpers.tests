@@ -4,8 +4,8 @@ import tasks
 pub data SlowHelpers { slice_time: Duration, is_overloaded: Bool = false }
 
 pub SlowHelpers is Helpers {
-  fn advance(self, day: Day, search: Search?, best: Plan) -> Helpers.advance {
+  fn advance(self, day: Day, search: Search) -> Helpers.advance {
     if tasks.sleep(@slice_time) is not :woke or @is_overloaded { return :ok(none) }
-    :ok(next_slice(day, search, best))
+    :ok(next_slice(day, search))
   }
 }

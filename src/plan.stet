@@ -82,6 +82,16 @@ pub fn settle(day: Day, schedule: Schedule) -> Plan {
   }
 }
 
+// The plan for a planner's schedule. Every planner has to prove that its schedule is feasible, and
+// `settle` refuses none that is.
+pub fn settled(day: Day, schedule: Schedule) -> Plan {
+  proved require rules.is_feasible(day, schedule)
+  claim settle never failed
+  claim rules.schedule_of(result) == schedule
+
+  settle(day, schedule) catch flaw { panic("a planner's schedule is unworkable: {flaw}") }
+}
+
 fn settle_hours(day: Day, schedule: Schedule) -> List<Hour> {
   claim if succeeds { result.size == day.demand.size }
   claim if succeeds {

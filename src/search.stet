@@ -4,7 +4,7 @@
 import ./day { Day }
 import ./dispatch { turned_down, turned_up }
 import ./outlook { Outlook }
-import ./plan { Plan, Schedule, settle }
+import ./plan { Plan, Schedule, settled }
 import ./repair { with_one_more_run }
 import ./resolution { Resolution, coarsest, divides_amounts, finest_step, refined }
 import ./rules
@@ -25,6 +25,7 @@ pub spec fn Found.is_fit_to_send(self, day: Day) -> Bool {
 }
 
 pub type Progress =
+  | not_begun
   | sweeping(Sweep)
   | repairing(LastSweep)
   | optimal    // No better plan exists.
@@ -35,14 +36,16 @@ pub type Progress =
 pub data LastSweep { resolution: Resolution, was_crowded: Bool }
 
 pub type Search {
-  hour_ends: Frozen<List<Outlook>>,
-  best_conceivable: Score,
   pub readonly best: Score,
-  pub readonly progress: Progress,
+  pub readonly progress: Progress = :not_begun,
 
   // The schedules that one more run might help. These are all that tie for the least shortfall,
   // and not just the best, since `min_saving` can leave the client with any of them.
   to_repair: List<Schedule>,
+
+  // These take a while to work out, so they're left for the first slice to set.
+  hour_ends: Frozen<List<Outlook>> = Frozen.of([]),
+  best_conceivable: Score = Score {},
 }
 
 // The plant can follow each schedule that's waiting for repair, and each that the sweep has begun.
@@ -58,47 +61,51 @@ pub spec fn Search.accounts_for(self, day: Day, schedule: [[Int]]) -> Bool {
     or (@progress is not :exhausted and any waiting in @to_repair { waiting == schedule })
 }
 
-pub fn Search.new(day: Day, first: Plan) -> Search {
-  claim result.accounts_for(day, rules.schedule_of(first))
-  claim if rules.is_feasible(day, rules.schedule_of(first)) { result.holds_only_feasible(day) }
+// Unless it has since found a schedule that serves more, it accounts for all that it did before.
+pub spec fn Search.forgets_nothing(self, day: Day, before: Search) -> Bool {
+  every plan: Plan {
+    schedule = rules.schedule_of(plan)
+    if before.accounts_for(day, schedule) and @best.shortfall == before.best.shortfall {
+      @accounts_for(day, schedule)
+    }
+  }
+}
 
-  hour_ends = outlook.at_hour_ends(day)
-  best_conceivable = outlook.score_at_start(day, hour_ends)
+// A search for plans that beat this one.
+pub fn Search.new(first: Plan) -> Search {
   Search {
-    hour_ends: Frozen.of(hour_ends),
-    best_conceivable,
     best: first.score(),
-    progress: :sweeping(Sweep(day, coarsest(day), first.score())),
     to_repair: if first.shortfall > 0 { [first.hours.map(hour => hour.outputs)] } else { [] },
   }
 }
 
 // Does one slice of work. If that ends in a schedule which beats all before it, returns it.
 pub fn Search.advance(edit self, day: Day) -> Found? {
-  claim if (old self).holds_only_feasible(day) { @holds_only_feasible(day) and settle never failed }
-  claim if (old self).holds_only_feasible(day) and result is some(found) {
-    found.is_fit_to_send(day)
-  }
-
+  proved require @holds_only_feasible(day)
+  claim @holds_only_feasible(day) and @forgets_nothing(day, old self)
   claim @best == (result?.score else old @best)
-
-  // It only forgets a schedule that might be repaired once it has found one that serves more.
-  claim if result is some(found) { @accounts_for(day, found.schedule) }
-  claim every plan: Plan {
-    schedule = rules.schedule_of(plan)
-    if (old self).accounts_for(day, schedule) and @best.shortfall == old @best.shortfall {
-      @accounts_for(day, schedule)
-    }
+  claim if result is some(found) {
+    found.is_fit_to_send(day) and @accounts_for(day, found.schedule)
   }
 
   match @progress {
+    :not_begun => @begin(day)
     :sweeping(sweep) => @continue_sweep(day, sweep)
     :repairing(last) => @repair(day, last)
     :optimal | :exhausted => none
   }
 }
 
+fn Search.begin(edit self, day: Day) -> Found? {
+  hour_ends = outlook.at_hour_ends(day)
+  @best_conceivable = outlook.score_at_start(day, hour_ends)
+  @hour_ends = Frozen.of(hour_ends)
+  @continue_sweep(day, Sweep(day, coarsest(day), @best))
+}
+
 fn Search.continue_sweep(edit self, day: Day, take sweep: Sweep) -> Found? {
+  proved require sweep.keeps_rules(day)
+
   var weighed = 0
   while not sweep.is_over(day) {
     if weighed >= choices_per_slice {
@@ -118,8 +125,8 @@ fn Search.continue_sweep(edit self, day: Day, take sweep: Sweep) -> Found? {
 // A sweep takes stocks within one tank step to be alike, so it may leave an hour short while a
 // running chiller could make more. Such a schedule has its outputs set again.
 fn found_by_sweep(day: Day, best: Proposal, tank_step: Int) -> Found {
+  proved require rules.is_feasible(day, best.schedule)
   claim result.is_fit_to_send(day)
-  claim if rules.is_feasible(day, best.schedule) { settle never failed }
 
   if settled(day, best.schedule).spares_nothing_when_short(day) {
     return Found { schedule: best.schedule, score: best.score, tank_step }
@@ -142,6 +149,8 @@ fn Search.after_sweep(self, day: Day, sweep: Sweep) -> Progress {
 
 // Tries one more run in the latest schedule that's waiting, and drops that one if none helps.
 fn Search.repair(edit self, day: Day, last: LastSweep) -> Found? {
+  proved require @holds_only_feasible(day)
+
   latest = @to_repair.last() else panic("there's nothing to repair")
   found = with_one_more_run(day, latest, settled(day, latest).shortfall).map(schedule => {
     Found { schedule, score: settled(day, schedule).score(), tank_step: last.resolution.tank_step }
@@ -168,15 +177,10 @@ fn Search.accept(edit self, better: Found) {
   @best = better.score
 }
 
-// `advance` claims that this never panics.
-fn settled(day: Day, schedule: Schedule) -> Plan {
-  settle(day, schedule) catch flaw { panic("the search's schedule is unworkable: {flaw}") }
-}
-
 // Keeps just the part that takes most of the memory.
 pub fn Search.into_choices(take self) -> Choices {
   match take @progress {
     :sweeping(sweep) => sweep.into_choices()
-    :repairing(_) | :optimal | :exhausted => []
+    :not_begun | :repairing(_) | :optimal | :exhausted => []
   }
 }

@@ -16,7 +16,7 @@ data Trail { search: Search, plans: List<Plan> }
 // is given the search and how many slices it has done.
 fn search_until(day: Day, should_stop: fn(Search, Int) -> Bool) -> Trail {
   first = settle(day, follow_demand(day))
-  var search = Search(day, first), plans: List<Plan> = [first]
+  var search = Search(first), plans: List<Plan> = [first]
   var slices = 0, last = first.score(), last_step = Int.max_value()
   while search.progress is not :optimal | :exhausted and not should_stop(search, slices) {
     slices += 1
