@@ -1,5 +1,7 @@
 // Answers one call: a first plan at once, and then each better one that's found in time and is
 // worth sending.
+part promises, proofs/answer
+
 import tasks
 import server/listener { Connection }
 import ./baseline
@@ -18,115 +20,33 @@ const wrap_up_time = 20ms
 const overload_pause = 10ms
 const shutdown_check_interval = 100ms
 
+// promises.stet spells out the terms of these claims.
 pub fn answer(edit connection: Connection, call: Call, read_at: MonotonicTime) {
   proved require rules.has_room_for_owed(call.day)
 
-  // Every plan that's sent is workable for this call's day, and names the chiller of each column.
+  // An answer is plans and then `done`, with nothing after it.
+  claim before send(_, message) { message is not :error(_) and has_sent_only_plans() }
+  claim if succeeds { last send(_, message) returned _ and message is :done(_) }
+
   claim before send(_, message) {
     if message is :plan(offer) {
-      offer.id == call.id
-        and rules.is_workable(call.day, offer.plan)
-        and rules.names_columns(call.day, offer.chillers)
+      is_right_for(call, offer) and is_worth_having(offer.plan, call.min_saving)
     }
   }
 
-  // In none of them does anybody go short while a running chiller could make more.
   claim before send(_, message) {
-    if message is :plan(offer) { rules.spares_nothing_when_short(call.day, offer.plan) }
-  }
-
-  // Each improves on every plan that was sent before it.
-  claim before send(_, message) {
-    every send(_, earlier) returned _ {
-      if message is :plan(new) and earlier is :plan(sent) { rules.improves_on(new.plan, sent.plan) }
+    if message is :done(done) {
+      repeats_last_plan(call, done)
+        and has_true_reason(call, read_at, done)
+        and (done.reason is not :search_limit or leaves_nothing_to_repair(call.day))
+        and has_sent_all_news(call.min_saving)
     }
   }
 
-  // If its only gain is a lower cost, it saves at least `min_saving`.
-  claim before send(_, message) {
-    every send(_, earlier) returned _ {
-      if message is :plan(new) and earlier is :plan(sent) {
-        rules.gains_cooling(new.plan.score(), sent.plan)
-          or rules.saves_enough(new.plan.score(), sent.plan, call.min_saving)
-      }
-    }
-  }
-
-  // Before the search goes on, the client has been sent whatever it found that's worth a plan.
-  claim before run_slice(_, _, _) {
-    last send(_, message) returned _
-      and message is :plan(sent)
-      and every run_slice returned slice { has_no_news(slice, sent.plan, call.min_saving) }
-  }
-
-  // The same holds as the call ends.
-  claim before send(_, message) {
-    if message is :done(_) {
-      last send(_, earlier) returned _
-        and earlier is :plan(sent)
-        and every run_slice returned slice { has_no_news(slice, sent.plan, call.min_saving) }
-    }
-  }
-
-  // The first plan never waits for a search.
+  // The search waits for the first plan to be sent, and for each later one that's worth sending.
   claim before Helpers.advance(_, _) { send returned _ }
-
-  // `done` comes straight after a plan, and repeats its totals and the call's id.
-  claim before send(_, message) {
-    if message is :done(done) {
-      last send(_, earlier) returned _
-        and earlier is :plan(offer)
-        and done.id == call.id
-        and done.shortfall == offer.plan.shortfall
-        and done.reserve_missing == offer.plan.reserve_missing
-        and done.cost == offer.plan.cost
-    }
-  }
-
-  // An answer ends with `done`, and has nothing after it.
-  claim if succeeds { last send(_, message) returned _ and message is :done(_) }
-  claim before send(_, message) {
-    message is not :error(_) and every send(_, earlier) returned _ { earlier is :plan(_) }
-  }
-
-  // Its reason is the true one. A search whose best possible plan was skipped is at its limit.
-  claim before send(_, message) {
-    if message is :done(done) {
-      match done.reason {
-        :optimal => last run_slice returned some(slice)
-          and slice.search.progress is :optimal
-          and slice.search.best == Score {
-            shortfall: done.shortfall,
-            reserve_missing: done.reserve_missing,
-            cost: done.cost,
-          }
-        :search_limit => last run_slice returned some(slice)
-          and (slice.search.progress is :exhausted
-            or (slice.search.progress is :optimal
-              and 0 < done.cost - slice.search.best.cost < call.min_saving))
-        :deadline =>
-          last Clock.monotonic returned now and now - read_at >= rules.search_time(call.deadline_ms)
-        :shutdown => last listener.is_draining returned true
-      }
-    }
-  }
-
-  // When the search gives up, one more run wouldn't serve more than the client's last plan does.
-  claim before send(_, message) {
-    if message is :done(done) and done.reason is :search_limit {
-      last send(_, earlier) returned _
-        and earlier is :plan(sent)
-        and last run_slice returned some(slice)
-        and (slice.search.progress is :optimal
-          or rules.is_beyond_repair(call.day, rules.schedule_of(sent.plan), sent.plan.shortfall))
-    }
-  }
-
-  // No slice begins after the search's time is up, and each is given just the time that's left.
   claim before run_slice(_, _, time_left) {
-    time_left > 0s
-      and last Clock.monotonic returned now
-      and time_left == rules.search_time(call.deadline_ms) - (now - read_at)
+    has_sent_all_news(call.min_saving) and is_time_left(call, read_at, time_left)
   }
 
   claim never uses Helpers except [run_slice]
@@ -141,28 +61,10 @@ pub fn answer(edit connection: Connection, call: Call, read_at: MonotonicTime) {
 
   var search = Search(last_sent)
   loop {
-    invariant every send(_, earlier) returned _ {
-      earlier is :plan(sent) and sent.plan.score() >= last_sent.score()
-    }
-
-    invariant last send(_, message) returned _ and message is :plan(sent) and sent.plan == last_sent
-
-    invariant last_sent.shortfall == rules.total_shortfall(call.day, rules.schedule_of(last_sent))
-    invariant search.accounts_for(call.day, rules.schedule_of(last_sent))
-
-    invariant search.best.shortfall == last_sent.shortfall
-      and search.best.reserve_missing == last_sent.reserve_missing
-      and (search.best.cost == last_sent.cost
-        or 0 < last_sent.cost - search.best.cost < call.min_saving)
-
-    invariant every run_slice returned slice {
-      if slice?.found is some(found) { found.score >= search.best }
-    }
-
-    invariant search.holds_only_feasible(call.day)
-    invariant if search.progress is :optimal | :exhausted {
-      last run_slice returned some(slice) and identical(slice.search, search)
-    }
+    invariant is_latest_and_best_sent(last_sent)
+    invariant has_skipped_only_small_savings(search, last_sent, call.min_saving)
+    invariant will_repair(search, call.day, last_sent)
+    invariant search.holds_only_feasible(call.day) and sums_up_slices(search)
 
     proof rules.full_service_is_beyond_repair(call.day, last_sent)
     time_left = search_time - (Clock.monotonic() - read_at)
@@ -190,13 +92,6 @@ fn is_worth_sending(better: Score, last_sent: Score, min_saving: Int) -> Bool {
   better.shortfall != last_sent.shortfall
     or better.reserve_missing != last_sent.reserve_missing
     or last_sent.cost - better.cost >= min_saving
-}
-
-// Whether someone who has this plan needn't hear of what the slice found.
-spec fn has_no_news(slice: Slice?, sent: Plan, min_saving: Int) -> Bool {
-  found = slice?.found else return true
-  not rules.gains_cooling(found.score, sent)
-    and not rules.saves_enough(found.score, sent, min_saving)
 }
 
 // Why the call should end now, or none if it should go on.
