@@ -11,8 +11,13 @@ spec fn has_sent_only_plans() -> Bool {
 spec fn is_right_for(call: Call, offer: Offer) -> Bool {
   offer.id == call.id
     and rules.is_workable(call.day, offer.plan)
-    and rules.names_columns(call.day, offer.chillers)
+    and names_columns(call.day, offer.chillers)
     and rules.spares_nothing_when_short(call.day, offer.plan)
+}
+
+spec fn names_columns(day: Day, names: [Text]) -> Bool {
+  names.size == day.chillers.size
+    and every index, name in names { name == day.chillers[index].name }
 }
 
 // The plan improves on every one that was sent before it. If its only gain is a lower cost, it
@@ -61,7 +66,7 @@ spec fn has_true_reason(call: Call, read_at: MonotonicTime, done: Done) -> Bool 
         or (slice.search.progress is :optimal
           and 0 < done.cost - slice.search.best.cost < call.min_saving))
     :deadline =>
-      last Clock.monotonic returned now and now - read_at >= rules.search_time(call.deadline_ms)
+      last Clock.monotonic returned now and now - read_at >= time_to_search(call.deadline_ms)
     :shutdown => last listener.is_draining returned true
   }
 }
@@ -79,5 +84,14 @@ spec fn leaves_nothing_to_repair(day: Day) -> Bool {
 spec fn is_time_left(call: Call, read_at: MonotonicTime, time_left: Duration) -> Bool {
   time_left > 0s
     and last Clock.monotonic returned now
-    and time_left == rules.search_time(call.deadline_ms) - (now - read_at)
+    and time_left == time_to_search(call.deadline_ms) - (now - read_at)
+}
+
+// How long a call is searched: until 20 ms before its deadline, or halfway to one under 40 ms.
+spec fn time_to_search(deadline_ms: Int) -> Duration {
+  if deadline_ms < 40 {
+    Duration.from_ms(deadline_ms) / 2
+  } else {
+    Duration.from_ms(deadline_ms - 20)
+  }
 }

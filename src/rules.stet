@@ -1,5 +1,6 @@
-// What makes a plan workable. Only claims use these, and they share no function with the code that
-// they judge.
+// The rules in the claims' words. Only claims use these, and they share no function with the code
+// that they judge. This file says what makes a plan workable, and each other subject has a part.
+part rules/schedules, rules/spare_output, rules/repairs, rules/gains, rules/tanks
 part proofs/replanning
 
 import ./day { Chiller, Day }
@@ -55,16 +56,6 @@ spec fn watt_hours(chillers: [Chiller], outputs: [Int]) -> Int {
     .sum(index => chillers[index].wh_per_unit * (outputs.get(index) else 0))
 }
 
-// Whether every hour that has a shortfall has each running chiller at its capacity.
-pub spec fn spares_nothing_when_short(day: Day, plan: Plan) -> Bool {
-  every hour in plan.hours { hour.shortfall == 0 or is_flat_out(day, hour.outputs) }
-}
-
-pub spec fn is_flat_out(day: Day, outputs: [Int]) -> Bool {
-  outputs.size == day.chillers.size
-    and every index, output in outputs { output == 0 or output == day.chillers[index].capacity }
-}
-
 // `outputs` is what the chiller makes in each hour of the day.
 pub spec fn is_run_properly(day: Day, chiller: Chiller, outputs: [Int]) -> Bool {
   every at, output in outputs {
@@ -113,148 +104,4 @@ pub spec fn run_length(chiller: Chiller, outputs: [Int]) -> Int {
 
 pub spec fn stated_running_hours(chiller: Chiller, outputs: [Int]) -> Int {
   min(run_length(chiller, outputs), 100_000)
-}
-
-// Whether the plant can follow what a planner proposes. `schedule[hour][chiller]` is an output.
-pub spec fn is_feasible(day: Day, schedule: [[Int]]) -> Bool {
-  has_shape(day, schedule)
-    and never_overflows(day, schedule, day.demand.size)
-    and every index, chiller in day.chillers {
-      is_run_properly(day, chiller, column(schedule, index))
-    }
-}
-
-pub spec fn has_shape(day: Day, schedule: [[Int]]) -> Bool {
-  schedule.size == day.demand.size
-    and every outputs in schedule { outputs.size == day.chillers.size }
-}
-
-pub spec fn column(schedule: [[Int]], index: Int) -> [Int] {
-  schedule.map(outputs => outputs.get(index) else 0)
-}
-
-pub spec fn never_overflows(day: Day, schedule: [[Int]], hours: Int) -> Bool {
-  every count in 0..=hours { level_after(day, schedule, count) <= day.tank.capacity }
-}
-
-// What the tank holds after that many hours, if all the demand that can be served is.
-pub spec fn level_after(day: Day, schedule: [[Int]], hours: Int) -> Int {
-  claim result >= 0
-
-  if not (1 <= hours <= min(schedule.size, day.demand.size)) { return day.tank.level }
-  max(level_after(day, schedule, hours - 1) + schedule[hours - 1].sum() - day.demand[hours - 1], 0)
-}
-
-// What goes unserved in this hour, if all the demand that can be served is.
-pub spec fn shortfall_in(day: Day, schedule: [[Int]], hour: Int) -> Int {
-  if not (0 <= hour < min(schedule.size, day.demand.size)) { return 0 }
-  max(day.demand[hour] - level_after(day, schedule, hour) - schedule[hour].sum(), 0)
-}
-
-pub spec fn total_shortfall(day: Day, schedule: [[Int]]) -> Int {
-  range_list(0, day.demand.size).sum(hour => shortfall_in(day, schedule, hour))
-}
-
-pub spec fn runs_flat_out_when_short(day: Day, schedule: [[Int]]) -> Bool {
-  every hour, outputs in schedule {
-    shortfall_in(day, schedule, hour) == 0 or is_flat_out(day, outputs)
-  }
-}
-
-// The owed hours alone, at each chiller's lowest output.
-pub spec fn owed_schedule(day: Day) -> [[Int]] {
-  range_list(0, day.demand.size).map(at => {
-    day.chillers.map(chiller => if is_owed(chiller, at) { Int(chiller.min_output) } else { 0 })
-  })
-}
-
-pub spec fn has_room_for_owed(day: Day) -> Bool {
-  never_overflows(day, owed_schedule(day), day.demand.size)
-}
-
-// Whether every workable plan has at least this shortfall, if it has the schedule's runs and at
-// most one chiller on through one more stretch of hours.
-pub spec fn is_beyond_repair(day: Day, schedule: [[Int]], shortfall: Int) -> Bool {
-  stretch_is_no_help(day, schedule, shortfall, 0, 0, 0)  // This one is empty.
-    and every index in 0..day.chillers.size {
-      every start in 0..day.demand.size {
-        every end in start + 1..=day.demand.size {
-          stretch_is_no_help(day, schedule, shortfall, index, start, end)
-        }
-      }
-    }
-}
-
-pub proof fn full_service_is_beyond_repair(day: Day, plan: Plan) {
-  claim if plan.shortfall <= 0 { is_beyond_repair(day, schedule_of(plan), plan.shortfall) }
-
-  prove every other: Plan {
-    if is_workable(day, other) { other.shortfall >= 0 }
-  }
-}
-
-pub spec fn stretch_is_no_help(
-  day: Day,
-  schedule: [[Int]],
-  shortfall: Int,
-  index: Int,
-  start: Int,
-  end: Int,
-) -> Bool {
-  every other: Plan {
-    if is_workable(day, other) and adds_stretch(schedule, other, index, start, end) {
-      other.shortfall >= shortfall
-    }
-  }
-}
-
-// Whether `other` has just the schedule's runs, and that chiller on through `start..end` as well.
-pub spec fn adds_stretch(schedule: [[Int]], other: Plan, index: Int, start: Int, end: Int) -> Bool {
-  other.hours.size == schedule.size and every at, hour in other.hours {
-    hour.outputs.size == schedule[at].size and every each, output in hour.outputs {
-      (output != 0) == (schedule[at][each] != 0 or (each == index and start <= at < end))
-    }
-  }
-}
-
-// Whether the tank has room for all that the plant could make in the whole day.
-pub spec fn is_roomy(day: Day) -> Bool {
-  day.tank.capacity
-    >= day.tank.level + day.chillers.sum(chiller => chiller.capacity) * day.demand.size
-}
-
-pub spec fn improves_on(new: Plan, earlier: Plan) -> Bool {
-  new.shortfall <= earlier.shortfall
-    and (new.shortfall < earlier.shortfall or new.reserve_missing <= earlier.reserve_missing)
-    and (new.shortfall < earlier.shortfall
-      or new.reserve_missing < earlier.reserve_missing
-      or new.cost < earlier.cost)
-}
-
-// Whether it serves more demand, or serves as much and keeps more of the reserve.
-pub spec fn gains_cooling(new: Score, sent: Plan) -> Bool {
-  new.shortfall < sent.shortfall
-    or (new.shortfall == sent.shortfall and new.reserve_missing < sent.reserve_missing)
-}
-
-// Whether it does as well on demand and the reserve, and is cheaper by at least `min_saving`.
-pub spec fn saves_enough(new: Score, sent: Plan, min_saving: Int) -> Bool {
-  new.shortfall == sent.shortfall
-    and new.reserve_missing == sent.reserve_missing
-    and new.cost < sent.cost
-    and new.cost + min_saving <= sent.cost
-}
-
-pub spec fn names_columns(day: Day, names: [Text]) -> Bool {
-  names.size == day.chillers.size
-    and every index, name in names { name == day.chillers[index].name }
-}
-
-// How long a call is searched: until 20 ms before its deadline, or halfway to one under 40 ms.
-pub spec fn search_time(deadline_ms: Int) -> Duration {
-  if deadline_ms < 40 {
-    Duration.from_ms(deadline_ms) / 2
-  } else {
-    Duration.from_ms(deadline_ms - 20)
-  }
 }
