@@ -10,7 +10,7 @@ import ./rules
 
 pub fn follow_demand(day: Day) -> Schedule {
   proved require rules.has_room_for_owed(day)
-  claim rules.is_feasible(day, result) and rules.runs_flat_out_when_short(day, result)
+  claim rules.is_feasible(day, result) and rules.schedule_spares_nothing(day, result, day.hours())
 
   by_efficiency = List
     .filled_by(day.chillers.size, index => index)
@@ -23,9 +23,10 @@ pub fn follow_demand(day: Day) -> Schedule {
   for hour in 0..day.hours() {
     for at, index in by_efficiency {
       invariant is_sound(day, draft, hour) and level == rules.level_after(day, draft.schedule, hour)
-      invariant spares_nothing_before(day, draft.schedule, hour)
-      invariant level + draft.surplus[hour] >= 0
-        or every called in by_efficiency[..at] { is_off_or_full(day, draft.schedule[hour], called) }
+      invariant rules.schedule_spares_nothing(day, draft.schedule, hour)
+      invariant every called in by_efficiency[..at] {
+        rules.slot_spares_nothing(day, draft.schedule, hour, called)
+      }
 
       if level + draft.surplus[hour] < 0 { draft.call_on(day, index, hour, level) }
     }
@@ -43,11 +44,11 @@ type Draft { schedule: Schedule, surplus: List<Int> }
 fn Draft.call_on(edit self, day: Day, index: Int, hour: Int, level: Int) {
   proved require is_sound(day, self, hour) and level == rules.level_after(day, @schedule, hour)
   claim is_sound(day, self, hour) and level == rules.level_after(day, @schedule, hour)
-  claim if spares_nothing_before(day, old @schedule, hour) {
-    spares_nothing_before(day, @schedule, hour)
+  claim if rules.schedule_spares_nothing(day, old @schedule, hour) {
+    rules.schedule_spares_nothing(day, @schedule, hour)
   }
 
-  claim level + @surplus[hour] >= 0 or is_off_or_full(day, @schedule[hour], index)
+  claim rules.slot_spares_nothing(day, @schedule, hour, index)
   claim every other in 0..day.chillers.size {
     other == index or @schedule[hour][other] == (old @schedule)[hour][other]
   }

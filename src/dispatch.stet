@@ -33,18 +33,20 @@ pub spec fn is_lowest_of(day: Day, schedule: [[Int]], lowest: [[Int]]) -> Bool {
 // The best schedule that can be had by only raising the outputs of running chillers.
 pub fn turned_up(day: Day, lowest: Schedule) -> Schedule {
   proved require rules.is_feasible(day, lowest)
-  claim rules.is_feasible(day, result) and rules.runs_flat_out_when_short(day, result)
+  claim rules.is_feasible(day, result) and rules.schedule_spares_nothing(day, result, day.hours())
 
   slots = slots_by_cost(day)
   var schedule = copy lowest
   for at, slot in slots {
-    invariant every done in slots[..at] { spares_nothing(day, schedule, done) }
+    invariant every done in slots[..at] {
+      rules.slot_spares_nothing(day, schedule, done.hour, done.index)
+    }
 
     turn_up(day, edit schedule, slot)
   }
 
   prove every hour in 0..day.hours() {
-    every index in 0..day.chillers.size { spares_nothing(day, schedule, Slot { hour, index }) }
+    every index in 0..day.chillers.size { slots.has(Slot { hour, index }) }
   }
 
   schedule
@@ -66,9 +68,12 @@ fn slots_by_cost(day: Day) -> List<Slot> {
 
 fn turn_up(day: Day, edit schedule: Schedule, slot: Slot) {
   proved require rules.is_feasible(day, schedule) and is_in_day(day, slot)
-  claim rules.is_feasible(day, schedule) and spares_nothing(day, schedule, slot)
+  claim rules.is_feasible(day, schedule)
+    and rules.slot_spares_nothing(day, schedule, slot.hour, slot.index)
   claim every other: Slot {
-    if spares_nothing(day, old schedule, other) { spares_nothing(day, schedule, other) }
+    if rules.slot_spares_nothing(day, old schedule, other.hour, other.index) {
+      rules.slot_spares_nothing(day, schedule, other.hour, other.index)
+    }
   }
 
   Slot { hour, index } = slot

@@ -29,9 +29,10 @@ pub fn Plan.score(self) -> Score {
   Score { shortfall: @shortfall, reserve_missing: @reserve_missing, cost: @cost }
 }
 
-pub fn Plan.spares_nothing_when_short(self, day: Day) -> Bool {
+// Whether nobody goes short while a running chiller could make more.
+pub fn Plan.spares_nothing(self, day: Day) -> Bool {
   proved require rules.is_workable(day, self)
-  claim result == rules.spares_nothing_when_short(day, self)
+  claim result == rules.plan_spares_nothing(day, self)
 
   @hours.all(
     hour => hour.shortfall == 0 or every index, output in hour.outputs {
@@ -53,7 +54,8 @@ pub fn settle(day: Day, schedule: Schedule) -> Plan {
   }
 
   claim if succeeds {
-    rules.spares_nothing_when_short(day, result) == rules.runs_flat_out_when_short(day, schedule)
+    rules.plan_spares_nothing(day, result)
+      == rules.schedule_spares_nothing(day, schedule, day.hours())
   }
 
   claim if succeeds { result.shortfall == rules.total_shortfall(day, schedule) }

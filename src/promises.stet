@@ -12,7 +12,7 @@ spec fn is_right_for(call: Call, offer: Offer) -> Bool {
   offer.id == call.id
     and rules.is_workable(call.day, offer.plan)
     and names_columns(call.day, offer.chillers)
-    and rules.spares_nothing_when_short(call.day, offer.plan)
+    and rules.plan_spares_nothing(call.day, offer.plan)
 }
 
 spec fn names_columns(day: Day, names: [Text]) -> Bool {

@@ -13,7 +13,7 @@ import ./rules
 pub fn with_one_more_run(day: Day, schedule: Schedule, to_beat: Int) -> Schedule? {
   proved require rules.is_feasible(day, schedule)
   claim if result is some(better) {
-    rules.is_feasible(day, better) and rules.runs_flat_out_when_short(day, better)
+    rules.is_feasible(day, better) and rules.schedule_spares_nothing(day, better, day.hours())
   }
 
   claim if result is none { rules.is_beyond_repair(day, schedule, to_beat) }

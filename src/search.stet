@@ -21,7 +21,7 @@ pub data Found { schedule: Schedule, score: Score, tank_step: Int }
 
 // The plant can follow it, and nobody goes short while a running chiller could make more.
 pub spec fn Found.is_fit_to_send(self, day: Day) -> Bool {
-  rules.is_feasible(day, @schedule) and rules.runs_flat_out_when_short(day, @schedule)
+  rules.is_feasible(day, @schedule) and rules.schedule_spares_nothing(day, @schedule, day.hours())
 }
 
 pub type Progress =
@@ -128,7 +128,7 @@ fn found_by_sweep(day: Day, best: Proposal, tank_step: Int) -> Found {
   proved require rules.is_feasible(day, best.schedule)
   claim result.is_fit_to_send(day)
 
-  if settled(day, best.schedule).spares_nothing_when_short(day) {
+  if settled(day, best.schedule).spares_nothing(day) {
     return Found { schedule: best.schedule, score: best.score, tank_step }
   }
 

@@ -22,17 +22,6 @@ spec fn is_settled(day: Day, chiller: Chiller, outputs: [Int], hour: Int) -> Boo
   }
 }
 
-spec fn spares_nothing_before(day: Day, schedule: [[Int]], end: Int) -> Bool {
-  every hour, outputs in schedule {
-    hour >= end or rules.shortfall_in(day, schedule, hour) == 0 or rules.is_flat_out(day, outputs)
-  }
-}
-
-spec fn is_off_or_full(day: Day, outputs: [Int], index: Int) -> Bool {
-  0 <= index < min(outputs.size, day.chillers.size)
-    and (outputs[index] == 0 or outputs[index] == day.chillers[index].capacity)
-}
-
 // `after` is `before` with one chiller making `extra` more in each hour of `start..end`.
 spec fn is_raised(
   day: Day,

@@ -16,15 +16,6 @@ spec fn is_in_day(day: Day, slot: Slot) -> Bool {
   0 <= slot.hour < day.demand.size and 0 <= slot.index < day.chillers.size
 }
 
-// The chiller is off or at its capacity, unless nobody goes short in that hour.
-spec fn spares_nothing(day: Day, schedule: [[Int]], slot: Slot) -> Bool {
-  if not (rules.has_shape(day, schedule) and is_in_day(day, slot)) { return false }
-  output = schedule[slot.hour][slot.index]
-  output == 0
-    or output == day.chillers[slot.index].capacity
-    or rules.shortfall_in(day, schedule, slot.hour) == 0
-}
-
 // What goes unserved in the hours `start..end`.
 spec fn shortfall_from(day: Day, schedule: [[Int]], start: Int, end: Int) -> Int {
   claim result >= 0
@@ -76,9 +67,12 @@ proof fn turning_up_is_sound(day: Day, before: [[Int]], after: [[Int]], slot: Sl
   require has_room(day, before, hour, extra, day.demand.size)
   require after == before.with_item_at(hour, before[hour].with_item_at(slot.index, output + extra))
 
-  claim rules.is_feasible(day, after) and spares_nothing(day, after, slot)
+  claim rules.is_feasible(day, after)
+    and rules.slot_spares_nothing(day, after, slot.hour, slot.index)
   claim every other: Slot {
-    if spares_nothing(day, before, other) { spares_nothing(day, after, other) }
+    if rules.slot_spares_nothing(day, before, other.hour, other.index) {
+      rules.slot_spares_nothing(day, after, other.hour, other.index)
+    }
   }
 
   outputs = rules.column(before, slot.index)

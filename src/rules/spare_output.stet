@@ -1,18 +1,35 @@
 // Nobody goes short while a running chiller could make more.
 part of rules
 
-// Whether every hour that has a shortfall has each running chiller at its capacity.
-pub spec fn spares_nothing_when_short(day: Day, plan: Plan) -> Bool {
-  every hour in plan.hours { hour.shortfall == 0 or is_flat_out(day, hour.outputs) }
+// The rule, for one chiller in an hour that has this shortfall. The rest only say where to apply
+// it.
+pub spec fn spares_nothing(chiller: Chiller, output: Int, shortfall: Int) -> Bool {
+  shortfall == 0 or output == 0 or output == chiller.capacity
 }
 
-pub spec fn is_flat_out(day: Day, outputs: [Int]) -> Bool {
-  outputs.size == day.chillers.size
-    and every index, output in outputs { output == 0 or output == day.chillers[index].capacity }
-}
-
-pub spec fn runs_flat_out_when_short(day: Day, schedule: [[Int]]) -> Bool {
-  every hour, outputs in schedule {
-    shortfall_in(day, schedule, hour) == 0 or is_flat_out(day, outputs)
+pub spec fn plan_spares_nothing(day: Day, plan: Plan) -> Bool {
+  every hour in plan.hours {
+    hour.outputs.size == day.chillers.size and every index, output in hour.outputs {
+      spares_nothing(day.chillers[index], output, hour.shortfall)
+    }
   }
+}
+
+// For each chiller, in that many of the day's first hours.
+pub spec fn schedule_spares_nothing(day: Day, schedule: [[Int]], hours: Int) -> Bool {
+  every hour in 0..hours {
+    every index in 0..day.chillers.size { slot_spares_nothing(day, schedule, hour, index) }
+  }
+}
+
+// For one chiller in one hour of a schedule.
+pub spec fn slot_spares_nothing(day: Day, schedule: [[Int]], hour: Int, index: Int) -> Bool {
+  has_shape(day, schedule)
+    and 0 <= hour < day.demand.size
+    and 0 <= index < day.chillers.size
+    and spares_nothing(
+      day.chillers[index],
+      schedule[hour][index],
+      shortfall_in(day, schedule, hour),
+    )
 }
