@@ -20,6 +20,7 @@ pub fn turned_down(day: Day, schedule: Schedule) -> Schedule {
   lowest
 }
 
+// Whether `lowest` has the schedule's runs, with each running chiller at its lowest output.
 pub spec fn is_lowest_of(day: Day, schedule: [[Int]], lowest: [[Int]]) -> Bool {
   rules.has_shape(day, schedule)
     and rules.has_shape(day, lowest)

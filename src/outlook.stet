@@ -4,76 +4,76 @@
 //
 // It depends on the *stock*: the tank's level, plus what this hour has made so far, less the hour's
 // demand. Each further unit of stock saves no more than the one before, so an outlook is a convex
-// curve of straight stretches, and is exact however large the tank is.
+// curve of straight segments, and is exact however large the tank is.
 import ./day { Day, Tank }
 import ./score { Score, unit_of_reserve, unit_unserved }
 
 // Each of the `width` units of stock just below `end` saves `saving`.
-type Stretch { width: Int, saving: Score, end: Int = 0, score_at_end: Score = Score {} }
+type Segment { width: Int, saving: Score, end: Int = 0, score_at_end: Score = Score {} }
 
-// The stretches are in order of stock, and so of falling savings. The last ends at a full tank.
-pub type Outlook { stretches: List<Stretch>, full: Int, score_when_full: Score }
+// The segments are in order of stock, and so of falling savings. The last ends at a full tank.
+pub type Outlook { segments: List<Segment>, full: Int, score_when_full: Score }
 
-// Places the stretches end to end, using just their widths and savings.
-fn Outlook.new(take stretches: List<Stretch>, full: Int, score_when_full: Score) -> Outlook {
-  stretches.retain(stretch => stretch.width > 0)
+// Places the segments end to end, using just their widths and savings.
+fn Outlook.new(take segments: List<Segment>, full: Int, score_when_full: Score) -> Outlook {
+  segments.retain(segment => segment.width > 0)
   var end = full, score = score_when_full
-  for index in reverse 0..stretches.size {
-    edit stretch = stretches[index]
-    stretch.end = end
-    stretch.score_at_end = score
-    end -= stretch.width
-    score = score.plus(stretch.saving.times(stretch.width))
+  for index in reverse 0..segments.size {
+    edit segment = segments[index]
+    segment.end = end
+    segment.score_at_end = score
+    end -= segment.width
+    score = score.plus(segment.saving.times(segment.width))
   }
 
-  Outlook { stretches, full, score_when_full }
+  Outlook { segments, full, score_when_full }
 }
 
 pub fn Outlook.score_at(self, stock: Int) -> Score {
   if stock == @full { return @score_when_full }
-  stretch = @stretches[@stretches.partition_point(each => each.end < stock)]
-  stretch.score_at_end.plus(stretch.saving.times(stretch.end - stock))
+  segment = @segments[@segments.partition_point(each => each.end < stock)]
+  segment.score_at_end.plus(segment.saving.times(segment.end - stock))
 }
 
 // The stock up to which it pays to make cold at this cost, or none if it never does.
 pub fn Outlook.worth_making_to(self, unit_cost: Int) -> Int? {
-  @stretches.get(@count_saving_over(unit_cost) - 1)?.end
+  @segments.get(@count_saving_over(unit_cost) - 1)?.end
 }
 
 fn Outlook.count_saving_over(self, unit_cost: Int) -> Int {
-  @stretches.partition_point(stretch => stretch.saving > Score { cost: unit_cost })
+  @segments.partition_point(segment => segment.saving > Score { cost: unit_cost })
 }
 
 // The outlook while a chiller may still add to the stock. It stands in for the dearest units.
 fn Outlook.before_chiller(self, capacity: Int, unit_cost: Int) -> Outlook {
-  var stretches = copy @stretches
-  stretches.insert(@count_saving_over(unit_cost), Stretch {
+  var segments = copy @segments
+  segments.insert(@count_saving_over(unit_cost), Segment {
     width: capacity,
     saving: Score { cost: unit_cost },
   })
 
   var to_replace = capacity
-  for edit stretch in stretches {
-    replaced = min(stretch.width, to_replace)
-    stretch.width -= replaced
+  for edit segment in segments {
+    replaced = min(segment.width, to_replace)
+    segment.width -= replaced
     to_replace -= replaced
   }
 
-  Outlook(stretches, @full, @score_when_full)
+  Outlook(segments, @full, @score_when_full)
 }
 
 // Steps back from the start of an hour to the end of the one before, where a stock below 0 is
 // demand that wasn't served.
 fn Outlook.an_hour_earlier(self, demand: Int, earlier_demand: Int) -> Outlook {
-  var stretches: List<Stretch> = [Stretch { width: earlier_demand, saving: unit_unserved }]
+  var segments: List<Segment> = [Segment { width: earlier_demand, saving: unit_unserved }]
   var room = @full
-  for stretch in @stretches {
-    width = min(stretch.width, room)
-    stretches.push(Stretch { width, saving: stretch.saving })
+  for segment in @segments {
+    width = min(segment.width, room)
+    segments.push(Segment { width, saving: segment.saving })
     room -= width
   }
 
-  Outlook(stretches, @full, @score_at(@full - demand))
+  Outlook(segments, @full, @score_at(@full - demand))
 }
 
 // Given the outlook at an hour's end, returns the one before each chiller's output is chosen, and
@@ -93,8 +93,8 @@ pub fn within_hour(day: Day, hour: Int, at_end: Outlook) -> List<Outlook> {
 
 // Cold that's left over counts toward the reserve, and above that is worth nothing.
 fn after_the_day(tank: Tank) -> Outlook {
-  reserve = Stretch { width: tank.reserve, saving: unit_of_reserve }
-  spare = Stretch { width: tank.capacity - tank.reserve, saving: Score {} }
+  reserve = Segment { width: tank.reserve, saving: unit_of_reserve }
+  spare = Segment { width: tank.capacity - tank.reserve, saving: Score {} }
   Outlook([reserve, spare], tank.capacity, Score {})
 }
 

@@ -15,8 +15,8 @@ test "the outlook is exact if chillers have no minimums" (seed: u64) {
 }
 
 test "cold is worth making while it saves more than it costs" {
-  dear = Stretch { width: 3, saving: Score { cost: 9 } }
-  cheap = Stretch { width: 4, saving: Score { cost: 5 } }
+  dear = Segment { width: 3, saving: Score { cost: 9 } }
+  cheap = Segment { width: 4, saving: Score { cost: 5 } }
   outlook = Outlook([dear, cheap], 7, Score {})
   expect [4, 5, 9].map(cost => outlook.worth_making_to(cost)) == [7, 3, none]
 }

@@ -6,7 +6,7 @@ part proofs/repair
 import ./day { Chiller, Day }
 import ./dispatch { is_lowest_of, turned_down, turned_up }
 import ./plan { Plan, Schedule, can_follow }
-import ./rules
+import ./rules { Stretch }
 
 // Switches at most one chiller on through one stretch of hours, and sets all the outputs again.
 // Returns the schedule that serves the most, or none if none has less shortfall than `to_beat`.
@@ -21,9 +21,9 @@ pub fn with_one_more_run(day: Day, schedule: Schedule, to_beat: Int) -> Schedule
   lowest = turned_down(day, schedule)
   ranges = ranges_of(day, lowest)
   shortfall = least_shortfall(day, ranges) else panic("a feasible schedule overflows")
-  proof ranges_bound_shortfall(day, lowest, lowest, ranges, shortfall, 0, 0, 0)
+  proof ranges_bound_shortfall(day, lowest, lowest, ranges, shortfall, none)
 
-  var best = Best { shortfall, added_wh: 0, lowest }
+  var best = BestRepair { shortfall, added_wh: 0, lowest }
   for index in 0..day.chillers.size {
     for start in 0..day.hours() { best.try_stretches(day, lowest, index, start) }
   }
@@ -33,25 +33,26 @@ pub fn with_one_more_run(day: Day, schedule: Schedule, to_beat: Int) -> Schedule
   none
 }
 
-// The runs with the least shortfall so far, at their lowest outputs. Of those that tie, it's the
-// ones whose added hours take the least electricity.
-type Best { shortfall: Int, added_wh: Int, lowest: Schedule }
+// Of the runs that have been tried, those with the least shortfall, at their lowest outputs. Of
+// any that tie, it's the ones whose added hours take the least electricity.
+type BestRepair { shortfall: Int, added_wh: Int, lowest: Schedule }
 
 // Tries each stretch that begins in this hour, from the shortest to the longest.
-fn Best.try_stretches(edit self, day: Day, lowest: Schedule, index: Int, start: Int) {
+fn BestRepair.try_stretches(edit self, day: Day, lowest: Schedule, index: Int, start: Int) {
   proved require rules.is_feasible(day, lowest) and rules.is_feasible(day, @lowest)
-  proved require is_lowest_of(day, lowest, lowest)
+  proved require is_turned_down(day, lowest)
   proved require 0 <= index < day.chillers.size and 0 <= start < day.hours()
   claim rules.is_feasible(day, @lowest) and @shortfall <= old @shortfall
-  claim are_no_help(day, lowest, @shortfall, index, start, day.hours())
+  claim is_no_help_up_to(day, lowest, @shortfall, Stretch { index, start, end: day.hours() })
 
   chiller = day.chillers[index]
   var trial = copy lowest, ranges = ranges_of(day, lowest), added_wh = 0
   for hour in start..day.hours() {
     // `trial` has the stretch up to this hour, and no shorter one beats the best so far.
-    invariant is_switched_on(day, lowest, trial, index, start, hour)
-    invariant are_no_help(day, lowest, @shortfall, index, start, hour)
+    invariant is_switched_on(day, lowest, trial, Stretch { index, start, end: hour })
+    invariant is_no_help_up_to(day, lowest, @shortfall, Stretch { index, start, end: hour })
 
+    spec stretch = Stretch { index, start, end: hour + 1 }
     if trial[hour][index] == 0 {
       trial[hour][index] = chiller.min_output
       ranges[hour] = range_of(day, trial[hour])
@@ -59,18 +60,18 @@ fn Best.try_stretches(edit self, day: Day, lowest: Schedule, index: Int, start: 
     }
 
     if least_shortfall(day, ranges) is some(shortfall) {
-      proof ranges_bound_shortfall(day, lowest, trial, ranges, shortfall, index, start, hour + 1)
+      proof ranges_bound_shortfall(day, lowest, trial, ranges, shortfall, stretch)
       if (shortfall, added_wh) < (@shortfall, @added_wh) {
         column = trial.map(outputs => outputs[index])
         if can_follow(day, chiller, column) {
-          proof trial_is_feasible(day, lowest, trial, ranges, index, start, hour + 1)
-          self = Best { shortfall, added_wh, lowest: trial }
+          proof trial_is_feasible(day, lowest, trial, ranges, stretch)
+          self = BestRepair { shortfall, added_wh, lowest: trial }
         } else {
-          proof improper_run_is_no_help(day, lowest, trial, @shortfall, index, start, hour + 1)
+          proof improper_run_is_no_help(day, lowest, trial, @shortfall, stretch)
         }
       }
     } else {
-      proof ranges_bound_shortfall(day, lowest, trial, ranges, @shortfall, index, start, hour + 1)
+      proof ranges_bound_shortfall(day, lowest, trial, ranges, @shortfall, stretch)
     }
   }
 }

@@ -1,20 +1,18 @@
 // Why the plant can follow a repaired schedule, and why no repair is missed.
 part of repair
 
-// `after` is `before`, with that chiller on at its lowest output wherever it was off in
-// `start..end`.
-spec fn is_switched_on(
-  day: Day,
-  before: [[Int]],
-  after: [[Int]],
-  index: Int,
-  start: Int,
-  end: Int,
-) -> Bool {
+// Whether each running chiller is at its lowest output, so that turning down changes nothing.
+spec fn is_turned_down(day: Day, schedule: [[Int]]) -> Bool {
+  is_lowest_of(day, schedule, schedule)
+}
+
+// `after` is `before`, with a chiller at its lowest output wherever the added stretch switches it
+// on.
+spec fn is_switched_on(day: Day, before: [[Int]], after: [[Int]], added: Stretch?) -> Bool {
   rules.has_shape(day, before) and rules.has_shape(day, after) and every hour, outputs in after {
-    every each, output in outputs {
-      is_added = each == index and start <= hour < end and before[hour][each] == 0
-      output == if is_added { Int(day.chillers[each].min_output) } else { before[hour][each] }
+    every index, output in outputs {
+      is_new = rules.switches_on(added, hour, index) and before[hour][index] == 0
+      output == if is_new { Int(day.chillers[index].min_output) } else { before[hour][index] }
     }
   }
 }
@@ -32,6 +30,7 @@ spec fn highest(day: Day, outputs: [Int]) -> [Int] {
   })
 }
 
+// What the tank holds after that many hours, if each makes the least of its range.
 spec fn lowest_level(day: Day, ranges: [Range], hours: Int) -> Int {
   if not (1 <= hours <= min(ranges.size, day.demand.size)) { return day.tank.level }
   max(lowest_level(day, ranges, hours - 1) + ranges[hours - 1].least - day.demand[hours - 1], 0)
@@ -41,19 +40,18 @@ spec fn has_room_for_least(day: Day, ranges: [Range]) -> Bool {
   every hours in 0..=day.demand.size { lowest_level(day, ranges, hours) <= day.tank.capacity }
 }
 
+// A trial is feasible if its added run is allowed, and the tank has room for its lowest outputs.
 proof fn trial_is_feasible(
   day: Day,
   lowest: [[Int]],
   trial: [[Int]],
   ranges: [Range],
-  index: Int,
-  start: Int,
-  end: Int,
+  added: Stretch,
 ) {
-  require rules.is_feasible(day, lowest) and is_switched_on(day, lowest, trial, index, start, end)
+  require rules.is_feasible(day, lowest) and is_switched_on(day, lowest, trial, added)
   require are_ranges_of(day, trial, ranges) and has_room_for_least(day, ranges)
-  require 0 <= index < day.chillers.size
-  require rules.is_run_properly(day, day.chillers[index], rules.column(trial, index))
+  require 0 <= added.index < day.chillers.size
+  require rules.is_run_properly(day, day.chillers[added.index], rules.column(trial, added.index))
   claim rules.is_feasible(day, trial)
 
   prove every hours in 0..=day.demand.size {
@@ -61,17 +59,10 @@ proof fn trial_is_feasible(
   }
 }
 
-// Whether it's no help to add any stretch that begins at `start` and ends by `last_end`.
-spec fn are_no_help(
-  day: Day,
-  schedule: [[Int]],
-  shortfall: Int,
-  index: Int,
-  start: Int,
-  last_end: Int,
-) -> Bool {
-  every end in start + 1..=last_end {
-    rules.stretch_is_no_help(day, schedule, shortfall, index, start, end)
+// Whether it's no help to add this stretch, or a shorter one that begins in the same hour.
+spec fn is_no_help_up_to(day: Day, schedule: [[Int]], shortfall: Int, longest: Stretch) -> Bool {
+  every end in longest.start + 1..=longest.end {
+    rules.is_no_help(day, schedule, shortfall, Stretch { ..longest, end })
   }
 }
 
@@ -97,30 +88,29 @@ spec fn does_no_better(
   further >= 0 and low <= rules.level_before(day, plan.hours, hours) <= high + further
 }
 
+// Any plan with the trial's runs is within the trial's ranges, so it can't beat their shortfall.
 proof fn ranges_bound_shortfall(
   day: Day,
   lowest: [[Int]],
   trial: [[Int]],
   ranges: [Range],
   shortfall: Int,
-  index: Int,
-  start: Int,
-  end: Int,
+  added: Stretch?,
 ) {
-  require is_lowest_of(day, lowest, lowest) and are_ranges_of(day, trial, ranges)
-  require is_switched_on(day, lowest, trial, index, start, end)
+  require is_turned_down(day, lowest) and are_ranges_of(day, trial, ranges)
+  require is_switched_on(day, lowest, trial, added)
   require every plan: Plan {
     if is_within(day, plan, ranges) { shortfall <= plan.shortfall }
   }
 
-  claim rules.stretch_is_no_help(day, lowest, shortfall, index, start, end)
+  claim rules.is_no_help(day, lowest, shortfall, added)
 
   prove every plan: Plan {
-    if rules.is_workable(day, plan) and rules.adds_stretch(lowest, plan, index, start, end) {
+    if rules.is_workable(day, plan) and rules.has_runs(plan, lowest, added) {
       is_within(day, plan, ranges)
     }
   } by {
-    if rules.is_workable(day, plan) and rules.adds_stretch(lowest, plan, index, start, end) {
+    if rules.is_workable(day, plan) and rules.has_runs(plan, lowest, added) {
       prove every at, hour in plan.hours {
         ranges[at].least <= hour.produced <= ranges[at].most
       } by {
@@ -153,25 +143,26 @@ proof fn improper_run_is_no_help(
   lowest: [[Int]],
   trial: [[Int]],
   shortfall: Int,
-  index: Int,
-  start: Int,
-  end: Int,
+  added: Stretch,
 ) {
-  require is_lowest_of(day, lowest, lowest)
-    and is_switched_on(day, lowest, trial, index, start, end)
-  require 0 <= index < day.chillers.size
-  require not rules.is_run_properly(day, day.chillers[index], rules.column(trial, index))
-  claim rules.stretch_is_no_help(day, lowest, shortfall, index, start, end)
+  require is_turned_down(day, lowest) and is_switched_on(day, lowest, trial, added)
+  require 0 <= added.index < day.chillers.size
+  require not rules.is_run_properly(
+    day,
+    day.chillers[added.index],
+    rules.column(trial, added.index),
+  )
+  claim rules.is_no_help(day, lowest, shortfall, added)
 
   prove every plan: Plan {
-    not (rules.is_workable(day, plan) and rules.adds_stretch(lowest, plan, index, start, end))
+    not (rules.is_workable(day, plan) and rules.has_runs(plan, lowest, added))
   } by {
-    if rules.is_workable(day, plan) and rules.adds_stretch(lowest, plan, index, start, end) {
+    if rules.is_workable(day, plan) and rules.has_runs(plan, lowest, added) {
       lowest_is_proper(
         day,
-        day.chillers[index],
-        rules.outputs_of(plan.hours, index),
-        rules.column(trial, index),
+        day.chillers[added.index],
+        rules.outputs_of(plan.hours, added.index),
+        rules.column(trial, added.index),
       )
     }
   }
@@ -186,6 +177,7 @@ proof fn lowest_is_proper(day: Day, chiller: Chiller, outputs: [Int], lowest: [I
   claim rules.is_run_properly(day, chiller, lowest)
 }
 
+// Being beyond repair depends on a schedule's runs, and not on its outputs.
 proof fn same_runs_are_beyond_repair(day: Day, schedule: [[Int]], lowest: [[Int]], shortfall: Int) {
   require is_lowest_of(day, schedule, lowest) and rules.is_beyond_repair(day, lowest, shortfall)
   claim rules.is_beyond_repair(day, schedule, shortfall)
