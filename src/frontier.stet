@@ -50,6 +50,10 @@ pub fn Frontier.add(edit self, candidate: Candidate) {
   }
 
   edit band = @bands[(@full - candidate.stock) / @tank_step]
+
+  // This saves scanning a full band for a candidate that would come last and be dropped. It has to
+  // wait until the frontier is crowded, since only the scan can tell if a drop loses anything. From
+  // then on, even a freer candidate loses a tie for last place.
   if @was_crowded and band.size == @width and band[@width - 1].estimate <= candidate.estimate {
     return
   }

@@ -11,7 +11,10 @@ import ./rules
 pub const options: listener.Options = listener.Options {
   shutdown_timeout: 4s,
   files_per_connection: 0,
-  memory_per_connection: 80 << 20,  // for the largest sweep
+
+  // This is enough for the largest sweep. The listener gives connections only half of the memory
+  // limit, so the server needs 160 MB for each, as README.md says.
+  memory_per_connection: 80 << 20,
 
   // Once calls have searched for long, the listener would admit a burst of new ones some 20 ms
   // apart, and they'd miss their deadlines. A first plan takes under a millisecond, and searches
