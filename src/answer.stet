@@ -106,8 +106,8 @@ fn ending(search: Search, last_sent: Score, time_left: Duration, is_draining: Bo
   }
 }
 
-// Advances the search on a helper thread. Returns none if the time ran out, if the
-// server began to shut down, or if too much work was waiting for the helpers.
+// Advances the search on a helper thread. Returns none if the time ran out, if the server began to
+// shut down, or if too much work was waiting for the helpers.
 fn run_slice(day: Day, search: Search, time_left: Duration) -> Slice? {
   proved require search.holds_only_feasible(day)
   claim if result is some(slice) { slice.comes_after(day, search) }

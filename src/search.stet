@@ -73,6 +73,12 @@ pub spec fn Search.forgets_nothing(self, day: Day, before: Search) -> Bool {
 
 // A search for plans that beat this one.
 pub fn Search.new(first: Plan) -> Search {
+  claim every day: Day {
+    schedule = rules.schedule_of(first)
+    result.accounts_for(day, schedule)
+      and (result.holds_only_feasible(day) or not rules.is_feasible(day, schedule))
+  }
+
   Search {
     best: first.score(),
     to_repair: if first.shortfall > 0 { [first.hours.map(hour => hour.outputs)] } else { [] },

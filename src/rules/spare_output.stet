@@ -1,8 +1,7 @@
 // Nobody goes short while a running chiller could make more.
 part of rules
 
-// The rule, for one chiller in an hour that has this shortfall. The rest only say where to apply
-// it.
+// The rule, for one chiller in an hour that has this shortfall. The others just apply it.
 pub spec fn spares_nothing(chiller: Chiller, output: Int, shortfall: Int) -> Bool {
   shortfall == 0 or output == 0 or output == chiller.capacity
 }
