@@ -48,8 +48,10 @@ fn BestRepair.try_stretches(edit self, day: Day, lowest: Schedule, index: Int, s
   chiller = day.chillers[index]
   var trial = copy lowest, ranges = ranges_of(day, lowest), added_wh = 0
   for hour in start..day.hours() {
-    // `trial` has the stretch up to this hour, and no shorter one beats the best so far.
+    // `trial` has the stretch up to this hour.
     invariant is_switched_on(day, lowest, trial, Stretch { index, start, end: hour })
+
+    // Neither that stretch nor a shorter one beats the best so far.
     invariant is_no_help_up_to(day, lowest, @shortfall, Stretch { index, start, end: hour })
 
     spec stretch = Stretch { index, start, end: hour + 1 }

@@ -58,12 +58,7 @@ fn common_divisor(amounts: [Int]) -> Int {
   claim every amount in amounts { divides(result, amount) }
 
   var divisor = 0
-  for at, amount in amounts {
-    next = divisor.gcd(amount)
-    prove every earlier in amounts[..at] { divides(next, earlier) }
-    divisor = next
-  }
-
+  for amount in amounts { divisor = divisor.gcd(amount) }
   divisor
 }
 

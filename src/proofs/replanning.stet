@@ -42,6 +42,7 @@ pub proof fn replanning_cuts_no_run_short(
   prove every at in 0..followed {
     if stops_early(chiller, done + rest, at) { chiller.down_hours.has(at) }
   } by {
+    // That's so of any one workable plan.
     only_a_breakdown_stops_early(day, chiller, outputs_of(plan.hours, index), at)
   }
 
