@@ -90,6 +90,7 @@ pub fn Search.advance(edit self, day: Day) -> Found? {
   proved require @holds_only_feasible(day)
   claim @holds_only_feasible(day) and @forgets_nothing(day, old self)
   claim @best == (result?.score else old @best)
+  claim plan.settle never failed
   claim if result is some(found) {
     found.is_fit_to_send(day) and @accounts_for(day, found.schedule)
   }
